@@ -1,0 +1,132 @@
+// Reads the script that drives a simulation. README.md describes the format.
+import ./node { Content, Position }
+
+// This limit keeps the simulated clock from overflowing.
+const max_number = 1_000_000_000
+
+pub type Number = Int where 0 <= it <= max_number
+
+pub type Command = submit(story: Text, content: Content) | read(story: Text, position: Position)
+
+// Times and delays are in milliseconds.
+pub data Event { time: Number, command: Command }
+
+pub data Script {
+  nodes: List<Text>,  // from head to tail
+  latency: Number,
+  events: List<Event>,  // in order of time
+}
+
+pub data Invalid { line_number: Int?, reason: Text }
+
+type Problem { reason: Text }
+
+type Parser {
+  positions: Map<Text, Position> = Map(),
+  latency: Number? = none,
+  events: List<Event> = [],
+  live_stories: Set<Text> = Set(),  // published, and not taken down since
+}
+
+pub fn parse(text: Str) -> Script {
+  var parser = Parser {}
+  for index, line in text.lines() {
+    parser.add_line(line.trim()) catch problem {
+      fail Invalid { line_number: index + 1, reason: problem.reason }
+    }
+  }
+
+  if parser.positions.is_empty() {
+    fail Invalid { line_number: none, reason: "the script has no `chain` line" }
+  }
+
+  Script { nodes: parser.positions.keys(), latency: parser.latency else 10, events: parser.events }
+}
+
+fn Parser.add_line(edit self, line: Str) {
+  if line.is_empty() or line.starts_with("#") { return }
+
+  (first, rest) = cut_word(line)
+  if first == "chain" { return @set_chain(rest) }
+  if @positions.is_empty() {
+    fail Problem { reason: "the `chain` line has to come first" }
+  }
+
+  if first == "latency" { return @set_latency(rest) }
+  if not first[0].is_digit() { fail expected("a time, `chain` or `latency`") }
+
+  time = parse_number(first)
+  if @events.last() is some(previous) and time < previous.time {
+    fail Problem { reason: "time goes back from {previous.time} to {time}" }
+  }
+
+  command = @parse_command(rest)
+  @events.push(Event { time, command })
+}
+
+fn Parser.set_chain(edit self, names: Str) {
+  if not @positions.is_empty() { fail Problem { reason: "there's already a `chain` line" } }
+  if names.is_empty() { fail expected("`chain NODE...`") }
+
+  for name in names.words() {
+    if @positions.has(name) { fail Problem { reason: "two nodes are called {name}" } }
+    @positions[name] = @positions.size
+  }
+}
+
+fn Parser.set_latency(edit self, text: Str) {
+  if @latency is not none or not @events.is_empty() {
+    fail Problem { reason: "`latency` can only be set once, before the first timed line" }
+  }
+
+  @latency = parse_number(text)
+}
+
+fn Parser.parse_command(edit self, text: Str) -> Command {
+  (verb, rest) = cut_word(text)
+  match verb {
+    "publish" | "correct" => {
+      (story, body) = cut_word(rest)
+      if body.is_empty() { fail expected("`TIME {verb} STORY TEXT`") }
+      if verb == "correct" { @check_live(story) }
+      @live_stories.add(story)
+      :submit(story, :text(body))
+    }
+    "takedown" => {
+      [story] = rest.words().list() else fail expected("`TIME takedown STORY`")
+      @check_live(story)
+      _ = @live_stories.swap_remove(story)
+      :submit(story, :taken_down)
+    }
+    "read" => {
+      [story, "at", name] = rest.words().list() else fail expected("`TIME read STORY at NODE`")
+      :read(story, @position_of(name))
+    }
+    else => fail expected("publish, correct, takedown or read after the time")
+  }
+}
+
+// Without this, a misspelled takedown would leave its story up, and a late correction would bring
+// back one that was taken down.
+fn Parser.check_live(self, story: Str) {
+  if not @live_stories.has(story) {
+    fail Problem { reason: "{story} isn't published, or has been taken down" }
+  }
+}
+
+fn Parser.position_of(self, name: Str) -> Position {
+  @positions.get(name) else fail Problem { reason: "the chain has no node called {name}" }
+}
+
+fn parse_number(text: Str) -> Number {
+  if text.parse_digits(10) is some(n) and Number.of(n) is some(number) { return number }
+  fail expected("a whole number from 0 to {max_number}, but found `{text}`")
+}
+
+// Returns the first word of a trimmed text, and what follows it.
+fn cut_word(text: Str) -> (Str, Str) {
+  word = text.words().first() else return ("", "")
+  (word, text[word.size..].trim_start())
+}
+
+fn expected(what: Str) -> Problem { Problem { reason: "expected {what}" } }

@@ -1,0 +1,68 @@
+// Returns why a script is refused, as "LINE: REASON".
+fn refusal(text: Str) -> Text {
+  _ = parse(text) catch e { return "{e.line_number else 0}: {e.reason}" }
+  "accepted"
+}
+
+test "reads each kind of line" {
+  script = parse("""
+    # A comment
+    chain paris oslo
+    latency 7
+
+    0   publish quake  Story #1,  as typed
+    5\tcorrect quake Mended
+    5   read quake at oslo
+    9   takedown quake
+    """)
+  expect script.nodes == ["paris", "oslo"] and script.latency == 7
+  expect script.events == [
+    Event { time: 0, command: :submit("quake", :text("Story #1,  as typed")) },
+    Event { time: 5, command: :submit("quake", :text("Mended")) },
+    Event { time: 5, command: :read("quake", 1) },
+    Event { time: 9, command: :submit("quake", :taken_down) },
+  ]
+}
+
+test "the chain comes first, and is set once" {
+  expect refusal("") == "0: the script has no `chain` line"
+  expect refusal("0 read s at a") == "1: the `chain` line has to come first"
+  expect refusal("chain") == "1: expected `chain NODE...`"
+  expect refusal("chain a b a") == "1: two nodes are called a"
+  expect refusal("chain a\nchain b") == "2: there's already a `chain` line"
+}
+
+test "the latency is set once, before any event" {
+  expect parse("chain a").latency == 10
+  expect refusal("chain a\n{each("latency 1", "0 read s at a")}\nlatency 2")
+    == "3: `latency` can only be set once, before the first timed line"
+}
+
+test "a number has to be in range" {
+  expect refusal("chain a\n1000000000 read s at a") == "accepted"
+  bad = each("1000000001", "99999999999999999999999", "5ms", "1.5")
+  expect refusal("chain a\n{bad} read s at a")
+    == "2: expected a whole number from 0 to 1000000000, but found `{bad}`"
+}
+
+test "a mistake in a timed line is named" {
+  expect refusal("chain a\nread s at a") == "2: expected a time, `chain` or `latency`"
+  expect refusal("chain a\n5 read s at a\n4 read s at a") == "3: time goes back from 5 to 4"
+  expect refusal("chain a\n0 read s at b") == "2: the chain has no node called b"
+  expect refusal("chain a\n0 read s") == "2: expected `TIME read STORY at NODE`"
+  expect refusal("chain a\n0 publish s") == "2: expected `TIME publish STORY TEXT`"
+  expect refusal("chain a\n0 takedown s now") == "2: expected `TIME takedown STORY`"
+  expect refusal("chain a\n0 shout").starts_with("2: expected publish, correct, ")
+}
+
+test "only a live story can be corrected or taken down" {
+  change = each("2 correct s New", "2 takedown s")
+  reason = "s isn't published, or has been taken down"
+  expect refusal("chain a\n{change}") == "2: {reason}"
+  expect refusal("chain a\n0 publish s Old\n1 takedown s\n{change}") == "4: {reason}"
+  expect refusal("chain a\n0 publish s Old\n1 takedown s\n1 publish s Back\n{change}") == "accepted"
+}
+
+test "any line is either read or refused" (line: Text) {
+  _ = refusal("chain a b\n{each("", "0 ", "0 publish ", "latency ")}{line}")
+}
