@@ -1,0 +1,119 @@
+// Plays a script on a simulated clock, and records what happens. It only decides when each message
+// arrives. What the nodes do then is up to the chain.
+import ./chain { Chain, MessageId, Outcome }
+import ./node { Answer, Content, Position, ReadId, Version }
+import ./script { Command, Script }
+
+// Milliseconds since the start.
+pub type Time = Int
+
+// An edit that was overtaken is never committed or acknowledged.
+pub data Edit { version: Version, sent: Time, committed: Time? = none, acknowledged: Time? = none }
+
+pub data Read { story: Text, position: Position, started: Time }
+
+pub data AnsweredRead { read: Read, ended: Time, answer: Answer }
+
+pub type Story {
+  pub readonly name: Text,
+  pub readonly edits: List<Edit> = [],  // version 1 comes first
+  chain: Chain,
+  open_reads: Map<ReadId, Read> = Map(),
+}
+
+type StoryId = Size
+
+type Task = deliver(StoryId, MessageId)
+
+// Tasks that are due at the same time run in the order in which they were scheduled.
+type Appointment { time: Time, order: Size, task: Task }
+
+fn is_sooner(a: Appointment, b: Appointment) -> Bool { (a.time, a.order) < (b.time, b.order) }
+
+pub type Simulation {
+  pub readonly names: List<Text>,
+  pub readonly now: Time = 0,
+  pub readonly stories: List<Story> = [],
+  pub readonly answers: List<AnsweredRead> = [],  // in the order in which they were given
+  latency: Time,
+  story_ids: Map<Text, StoryId> = Map(),
+  agenda: Heap<Appointment> = Heap(),
+  scheduled: Size = 0,
+}
+
+// Runs the whole script, and goes on until every message has arrived.
+pub fn run(script: Script) -> Simulation {
+  var simulation = Simulation { names: script.nodes, latency: script.latency }
+  for event in script.events {
+    simulation.run_until(event.time)
+    simulation.now = event.time
+    simulation.perform(event.command)
+  }
+
+  simulation.run_until(Int.max_value())
+  simulation
+}
+
+fn Simulation.run_until(edit self, time: Time) {
+  while @agenda.peek() is some(first) and first.time <= time {
+    due = @agenda.pop(is_sooner) else panic("the agenda has a first item")
+    @now = due.time
+    match due.task {
+      :deliver(story, message) => @follow(story, @stories[story].chain.deliver(message))
+    }
+  }
+}
+
+fn Simulation.schedule(edit self, time: Time, task: Task) {
+  @agenda.push(Appointment { time, order: @scheduled, task }, is_sooner)
+  @scheduled += 1
+}
+
+fn Simulation.perform(edit self, command: Command) {
+  match command {
+    :submit(story, content) => @submit(@story_id(story), content)
+    :read(story, position) => @start_read(@story_id(story), position)
+  }
+}
+
+// Adds the story if it's new, since a reader may ask for one that hasn't been published.
+fn Simulation.story_id(edit self, name: Str) -> StoryId {
+  if @story_ids.get(name) is some(id) { return id }
+
+  id = @stories.size
+  @story_ids[name] = id
+  @stories.push(Story { name, chain: Chain(@names.size) })
+  id
+}
+
+fn Simulation.submit(edit self, id: StoryId, content: Content) {
+  edit story = @stories[id]
+  story.edits.push(Edit { version: Version { number: story.edits.size + 1, content }, sent: @now })
+  @follow(id, story.chain.submit(content))
+}
+
+fn Simulation.start_read(edit self, id: StoryId, position: Position) {
+  edit story = @stories[id]
+  story.open_reads[story.chain.next_read] = Read { story: story.name, position, started: @now }
+  @follow(id, story.chain.start_read(position))
+}
+
+// Records what a node has just done, and schedules the arrival of any message that it sent.
+fn Simulation.follow(edit self, id: StoryId, take outcome: Outcome) {
+  edit story = @stories[id]
+  story.note_commit(@now)
+  match take outcome {
+    :sent(message) => @schedule(@now + @latency, :deliver(id, message))
+    :answered(answer) => {
+      read = story.open_reads.swap_remove(answer.read) else panic("a read is only answered once")
+      @answers.push(AnsweredRead { read, ended: @now, answer })
+    }
+    :acknowledged(number) => story.edits[number - 1].acknowledged = @now
+    :dropped(_) => {}
+  }
+}
+
+fn Story.note_commit(edit self, now: Time) {
+  number = @chain.committed()
+  if number > 0 and @edits[number - 1].committed is none { @edits[number - 1].committed = now }
+}

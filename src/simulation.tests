@@ -1,0 +1,39 @@
+fn play(text: Str) -> Simulation { run(script.parse(text)) }
+
+// Each answer as (started, ended, version, the number that the tail named).
+fn Simulation.timings(self) -> List<(Time, Time, Int, Int?)> {
+  @answers.map(
+    given => (given.read.started, given.ended, given.answer.version.number, given.answer.named)
+  )
+}
+
+test "an edit takes one hop for each link, there and back" {
+  [first] =
+    play("chain a b c d\nlatency 7\n100 publish s Text").stories[0].edits else panic("one edit")
+  expect first.sent == 100 and first.committed == 121 and first.acknowledged == 142
+}
+
+test "a node only asks the tail between an update and its ack" {
+  simulation = play("""
+    chain a b c
+    0  publish s Text
+    9  read s at b
+    10 read s at b
+    29 read s at b
+    30 read s at b
+    """)
+  expect simulation.timings()
+    == [(9, 9, 0, none), (10, 30, 1, 1), (30, 30, 1, none), (29, 49, 1, 1)]
+}
+
+test "a pending edit of one story doesn't slow the reads of another" {
+  simulation = play("chain a b\n0 publish x X\n50 publish y Y\n51 read x at a\n51 read y at a")
+  expect simulation.timings() == [(51, 51, 1, none), (51, 71, 1, 1)]
+  expect simulation.answers.map(given => given.answer.version.content) == [:text("X"), :text("Y")]
+}
+
+test "a chain of one node commits at once" {
+  simulation = play("chain a\n5 publish s Text\n5 read s at a")
+  expect simulation.timings() == [(5, 5, 1, none)]
+  expect simulation.stories[0].edits[0].committed == 5
+}
