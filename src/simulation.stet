@@ -10,7 +10,8 @@ pub type Time = Int
 // An edit that was overtaken is never committed or acknowledged.
 pub data Edit { version: Version, sent: Time, committed: Time? = none, acknowledged: Time? = none }
 
-pub data Read { story: Text, position: Position, started: Time }
+// `order` is how many reads, of any story, started before this one.
+pub data Read { story: Text, position: Position, started: Time, order: Size }
 
 pub data AnsweredRead { read: Read, ended: Time, answer: Answer }
 
@@ -39,6 +40,7 @@ pub type Simulation {
   story_ids: Map<Text, StoryId> = Map(),
   agenda: Heap<Appointment> = Heap(),
   scheduled: Size = 0,
+  reads_started: Size = 0,
 }
 
 // Runs the whole script, and goes on until every message has arrived.
@@ -94,7 +96,9 @@ fn Simulation.submit(edit self, id: StoryId, content: Content) {
 
 fn Simulation.start_read(edit self, id: StoryId, position: Position) {
   edit story = @stories[id]
-  story.open_reads[story.chain.next_read] = Read { story: story.name, position, started: @now }
+  read = Read { story: story.name, position, started: @now, order: @reads_started }
+  story.open_reads[story.chain.next_read] = read
+  @reads_started += 1
   @follow(id, story.chain.start_read(position))
 }
 
