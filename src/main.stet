@@ -1,4 +1,4 @@
-// anylink [SCRIPT]
+// anylink [--seed N] [SCRIPT]
 //
 // Plays a script of edits and reads on a simulated replication chain, and prints a report.
 import cli
@@ -11,6 +11,7 @@ import ./simulation
 // Simulates a newsroom's replication chain, in which every node serves readers.
 data Options {
   file: cli.File?,  // the script to play, or else standard input
+  seed: Int = 1,    // picks the travel times, if the latency is a range
 }
 
 Options is cli.Cli { file as "SCRIPT" }
@@ -31,7 +32,7 @@ fn main() -> u8 {
     return report_error(1, "{place}{e.reason}")
   }
 
-  output = report.render(simulation.run(plan))
+  output = report.render(simulation.run(plan, options.seed))
   io.with_stdout(print => print(output)) catch e {
     return report_error(3, "the output is incomplete: {e}")
   }

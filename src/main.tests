@@ -71,3 +71,12 @@ test "a reader that goes away ends the tool with 141" with scenarios {
     expect process.wait_for_exit(1m) == 141
   })
 }
+
+test "a seed repeats its run" with scenarios {
+  input = correction.replace("middle tail", "middle tail\nlatency 1..90")
+  with_tool(() => {
+    first = run_command("--seed 5", input: input)
+    expect first.exit_code == 0 and first == run_command("--seed 5", input: input)
+    expect first != run_command("--seed 6", input: input)
+  })
+}

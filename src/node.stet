@@ -22,6 +22,15 @@ pub type Message =
   | question(read: ReadId, asker: Position)    // asks the tail which version is committed
   | reply(read: ReadId, named: VersionNumber)  // the tail's reply, which carries no text
 
+pub type MessageKind = updates | acks | questions | replies
+
+pub table kind_of(message: Message) -> MessageKind {
+  :update(_)      => :updates
+  :ack(_)         => :acks
+  :question(_, _) => :questions
+  :reply(_, _)    => :replies
+}
+
 pub data Envelope { to: Position, message: Message }
 
 // `named` is the number that the tail gave, or none if the node didn't have to ask.

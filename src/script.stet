@@ -1,19 +1,27 @@
 // Reads the script that drives a simulation. README.md describes the format.
-import ./node { Content, Position }
+import ./node { Content, MessageKind, Position }
 
 // This limit keeps the simulated clock from overflowing.
 const max_number = 1_000_000_000
 
+const default_latency = Latency { least: 10, most: 10 }
+
 pub type Number = Int where 0 <= it <= max_number
 
-pub type Command = submit(story: Text, content: Content) | read(story: Text, position: Position)
+pub type Command =
+  | submit(story: Text, content: Content)
+  | read(story: Text, position: Position)
+  | delay(kind: MessageKind, to: Position, extra: Number)
+
+// Each message takes a random time in this range.
+pub data Latency { least: Number, most: Number } where least <= most
 
 // Times and delays are in milliseconds.
 pub data Event { time: Number, command: Command }
 
 pub data Script {
   nodes: List<Text>,  // from head to tail
-  latency: Number,
+  latency: Latency,
   events: List<Event>,  // in order of time
 }
 
@@ -23,7 +31,7 @@ type Problem { reason: Text }
 
 type Parser {
   positions: Map<Text, Position> = Map(),
-  latency: Number? = none,
+  latency: Latency? = none,
   events: List<Event> = [],
   live_stories: Set<Text> = Set(),  // published, and not taken down since
 }
@@ -40,7 +48,8 @@ pub fn parse(text: Str) -> Script {
     fail Invalid { line_number: none, reason: "the script has no `chain` line" }
   }
 
-  Script { nodes: parser.positions.keys(), latency: parser.latency else 10, events: parser.events }
+  latency = parser.latency else default_latency
+  Script { nodes: parser.positions.keys(), latency, events: parser.events }
 }
 
 fn Parser.add_line(edit self, line: Str) {
@@ -79,7 +88,14 @@ fn Parser.set_latency(edit self, text: Str) {
     fail Problem { reason: "`latency` can only be set once, before the first timed line" }
   }
 
-  @latency = parse_number(text)
+  (low, high) = text.cut_text("..")
+  least = parse_number(low)
+  most = parse_number(high else low)
+  if least > most {
+    fail Problem { reason: "the least latency is above the most" }
+  }
+
+  @latency = Latency { least, most }
 }
 
 fn Parser.parse_command(edit self, text: Str) -> Command {
@@ -102,7 +118,13 @@ fn Parser.parse_command(edit self, text: Str) -> Command {
       [story, "at", name] = rest.words().list() else fail expected("`TIME read STORY at NODE`")
       :read(story, @position_of(name))
     }
-    else => fail expected("publish, correct, takedown or read after the time")
+    "delay" => {
+      [word, "to", name, "by", extra] =
+        rest.words().list() else fail expected("`TIME delay KIND to NODE by MS`")
+      kind = MessageKind.from_name(word) else fail expected("updates, acks, questions or replies")
+      :delay(kind, @position_of(name), parse_number(extra))
+    }
+    else => fail expected("publish, correct, takedown, read or delay after the time")
   }
 }
 

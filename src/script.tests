@@ -8,19 +8,21 @@ test "reads each kind of line" {
   script = parse("""
     # A comment
     chain paris oslo
-    latency 7
+    latency 7..9
 
     0   publish quake  Story #1,  as typed
     5\tcorrect quake Mended
     5   read quake at oslo
     9   takedown quake
+    9   delay acks to paris by 300
     """)
-  expect script.nodes == ["paris", "oslo"] and script.latency == 7
+  expect script.nodes == ["paris", "oslo"] and script.latency == Latency { least: 7, most: 9 }
   expect script.events == [
     Event { time: 0, command: :submit("quake", :text("Story #1,  as typed")) },
     Event { time: 5, command: :submit("quake", :text("Mended")) },
     Event { time: 5, command: :read("quake", 1) },
     Event { time: 9, command: :submit("quake", :taken_down) },
+    Event { time: 9, command: :delay(:acks, 0, 300) },
   ]
 }
 
@@ -33,7 +35,9 @@ test "the chain comes first, and is set once" {
 }
 
 test "the latency is set once, before any event" {
-  expect parse("chain a").latency == 10
+  expect parse("chain a").latency == Latency { least: 10, most: 10 }
+  expect parse("chain a\nlatency 0").latency == Latency { least: 0, most: 0 }
+  expect refusal("chain a\nlatency 9..7") == "2: the least latency is above the most"
   expect refusal("chain a\n{each("latency 1", "0 read s at a")}\nlatency 2")
     == "3: `latency` can only be set once, before the first timed line"
 }
@@ -52,6 +56,9 @@ test "a mistake in a timed line is named" {
   expect refusal("chain a\n0 read s") == "2: expected `TIME read STORY at NODE`"
   expect refusal("chain a\n0 publish s") == "2: expected `TIME publish STORY TEXT`"
   expect refusal("chain a\n0 takedown s now") == "2: expected `TIME takedown STORY`"
+  expect refusal("chain a\n0 delay acks") == "2: expected `TIME delay KIND to NODE by MS`"
+  expect refusal("chain a\n0 delay mail to a by 1")
+    == "2: expected updates, acks, questions or replies"
   expect refusal("chain a\n0 shout").starts_with("2: expected publish, correct, ")
 }
 

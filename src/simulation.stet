@@ -1,8 +1,9 @@
 // Plays a script on a simulated clock, and records what happens. It only decides when each message
 // arrives. What the nodes do then is up to the chain.
+import random
 import ./chain { Chain, MessageId, Outcome }
-import ./node { Answer, Content, Position, ReadId, Version }
-import ./script { Command, Script }
+import ./node { Answer, Content, Envelope, MessageKind, Position, ReadId, Version, kind_of }
+import ./script { Command, Latency, Script }
 
 // Milliseconds since the start.
 pub type Time = Int
@@ -31,12 +32,20 @@ type Appointment { time: Time, order: Size, task: Task }
 
 fn is_sooner(a: Appointment, b: Appointment) -> Bool { (a.time, a.order) < (b.time, b.order) }
 
+// Decides how long each message takes. `delays` has the extra time for each kind and recipient.
+type Links { latency: Latency, rng: random.Rng, delays: Map<(MessageKind, Position), Time> = Map() }
+
+fn Links.travel_time(edit self, envelope: Envelope) -> Time {
+  extra = @delays.get((kind_of(envelope.message), envelope.to)) else 0
+  @rng.between(@latency.least, @latency.most) + extra
+}
+
 pub type Simulation {
   pub readonly names: List<Text>,
   pub readonly now: Time = 0,
   pub readonly stories: List<Story> = [],
   pub readonly answers: List<AnsweredRead> = [],  // in the order in which they were given
-  latency: Time,
+  links: Links,
   story_ids: Map<Text, StoryId> = Map(),
   agenda: Heap<Appointment> = Heap(),
   scheduled: Size = 0,
@@ -44,8 +53,9 @@ pub type Simulation {
 }
 
 // Runs the whole script, and goes on until every message has arrived.
-pub fn run(script: Script) -> Simulation {
-  var simulation = Simulation { names: script.nodes, latency: script.latency }
+pub fn run(script: Script, seed: Int) -> Simulation {
+  links = Links { latency: script.latency, rng: random.new(seed) }
+  var simulation = Simulation { names: script.nodes, links }
   for event in script.events {
     simulation.run_until(event.time)
     simulation.now = event.time
@@ -75,6 +85,7 @@ fn Simulation.perform(edit self, command: Command) {
   match command {
     :submit(story, content) => @submit(@story_id(story), content)
     :read(story, position) => @start_read(@story_id(story), position)
+    :delay(kind, to, extra) => @links.delays[(kind, to)] = extra
   }
 }
 
@@ -107,7 +118,10 @@ fn Simulation.follow(edit self, id: StoryId, take outcome: Outcome) {
   edit story = @stories[id]
   story.note_commit(@now)
   match take outcome {
-    :sent(message) => @schedule(@now + @latency, :deliver(id, message))
+    :sent(message) => {
+      arrival = @now + @links.travel_time(story.chain.network.in_flight[message])
+      @schedule(arrival, :deliver(id, message))
+    }
     :answered(answer) => {
       read = story.open_reads.swap_remove(answer.read) else panic("a read is only answered once")
       @answers.push(AnsweredRead { read, ended: @now, answer })

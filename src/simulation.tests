@@ -1,4 +1,4 @@
-fn play(text: Str) -> Simulation { run(script.parse(text)) }
+fn play(text: Str, seed: Int = 1) -> Simulation { run(script.parse(text), seed) }
 
 // Each answer as (started, ended, version, the number that the tail named).
 fn Simulation.timings(self) -> List<(Time, Time, Int, Int?)> {
@@ -36,4 +36,52 @@ test "a chain of one node commits at once" {
   simulation = play("chain a\n5 publish s Text\n5 read s at a")
   expect simulation.timings() == [(5, 5, 1, none)]
   expect simulation.stories[0].edits[0].committed == 5
+}
+
+test "a delayed ack holds up the editor, but not the correction" {
+  simulation = play("""
+    chain a b c
+    0   publish s Wrong
+    100 delay acks to b by 500
+    100 correct s Right
+    200 read s at c
+    201 read s at a
+    300 read s at a
+    """)
+  expect simulation.timings() == [(200, 200, 2, none), (201, 221, 2, 2), (300, 300, 2, none)]
+  expect simulation.stories[0].edits.map(change => change.acknowledged) == [40, 640]
+}
+
+test "an ack that overtakes the tail's reply leads to a newer answer" {
+  simulation = play("""
+    chain a b c
+    0   publish s Wrong
+    100 delay replies to a by 100
+    100 correct s Right
+    101 read s at a
+    """)
+  expect simulation.timings() == [(101, 221, 2, 1)]
+}
+
+test "an edit that's overtaken is never committed or served" {
+  simulation = play("""
+    chain a b c
+    0   delay updates to c by 100
+    0   publish s Libel
+    20  delay updates to c by 0
+    20  takedown s
+    21  read s at b
+    200 read s at c
+    """)
+  expect simulation.timings() == [(21, 41, 0, 0), (200, 200, 2, none)]
+  expect simulation.stories[0].edits.map(change => change.committed) == [none, 40]
+}
+
+test "travel times cover the latency's range, and stay in it" {
+  var times = Set<Time?>()
+  for seed in 0..50 {
+    times.add(play("chain a b\nlatency 3..5\n0 publish s T", seed).stories[0].edits[0].committed)
+  }
+
+  expect times == Set.of([3, 4, 5])
 }
