@@ -8,6 +8,7 @@ const correction = """
   105 read quake at head
   105 read quake at middle
   125 read quake at middle
+  130 show
   200 takedown quake
   300 read quake at tail
   300 read flood at tail
@@ -36,6 +37,23 @@ test "reports a correction and a takedown" with scenarios {
       125  145  middle  quake  v2       tail named v2  "Quake injures 40"
       300  300  tail    quake  v3       direct         (taken down)
       300  300  tail    flood  v0       direct         (not published)
+
+    Retained versions
+    time  story  node    committed  pending
+     130  quake  head    v1         v2
+     130  quake  middle  v2         -
+     130  quake  tail    v2         -
+     300  quake  head    v3         -
+     300  quake  middle  v3         -
+     300  quake  tail    v3         -
+
+    Load
+    node    reads  direct  asked tail  questions  messages  most versions
+    head        1       0           1          0         4              2
+    middle      2       1           1          0         7              2
+    tail        2       2           0          2         5              1
+
+    The tail served 2 of 5 reads, and answered 2 questions.
 
     """
   with_tool(() => {

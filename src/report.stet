@@ -1,11 +1,12 @@
 // Lays out a finished simulation as plain-text tables.
 import unicode { Align }
 import ./node { Answer, Content }
-import ./simulation { Simulation, Time }
+import ./simulation { Load, Simulation, Time }
 
 // A table with no rows is left out.
 pub fn render(run: Simulation) -> Text {
-  [edits(run), answers(run)].filter(table => not table.is_empty()).join("\n")
+  sections = [edits(run), answers(run), holdings(run), loads(run), summary(run)]
+  sections.filter(section => not section.is_empty()).join("\n")
 }
 
 fn edits(run: Simulation) -> Text {
@@ -42,6 +43,52 @@ fn answers(run: Simulation) -> Text {
 
   layout("Answers", [">start", ">end", "node", "story", "version", "how", "text"], rows)
 }
+
+fn holdings(run: Simulation) -> Text {
+  var rows = List<List<Text>>()
+  for held in run.holdings {
+    pending = held.pending.map(number => "v{number}").join(" ")
+    rows.push([
+      "{held.time}",
+      held.story,
+      run.names[held.position],
+      "v{held.committed}",
+      if pending.is_empty() { "-" } else { pending },
+    ])
+  }
+
+  layout("Retained versions", [">time", "story", "node", "committed", "pending"], rows)
+}
+
+fn loads(run: Simulation) -> Text {
+  var rows = List<List<Text>>()
+  for position, load in run.loads {
+    counts = [
+      reads_of(load),
+      load.direct_reads,
+      load.asked_reads,
+      load.questions_answered,
+      load.messages_received,
+      load.most_versions,
+    ]
+    rows.push([run.names[position]] + counts.map(count => count.with_commas()))
+  }
+
+  headings = [
+    "node", ">reads", ">direct", ">asked tail", ">questions", ">messages", ">most versions",
+  ]
+  layout("Load", headings, rows)
+}
+
+// Compares the tail's work with what it would do in a chain that sends it every read.
+fn summary(run: Simulation) -> Text {
+  tail = run.loads[run.loads.size - 1]
+  reads = run.loads.sum(reads_of).with_noun("read", "reads")
+  questions = tail.questions_answered.with_noun("question", "questions")
+  "The tail served {reads_of(tail).with_commas()} of {reads}, and answered {questions}.\n"
+}
+
+fn reads_of(load: Load) -> Int { load.direct_reads + load.asked_reads }
 
 fn route(answer: Answer) -> Text {
   match answer.named {

@@ -12,6 +12,7 @@ pub type Command =
   | submit(story: Text, content: Content)
   | read(story: Text, position: Position)
   | delay(kind: MessageKind, to: Position, extra: Number)
+  | show
 
 // Each message takes a random time in this range.
 pub data Latency { least: Number, most: Number } where least <= most
@@ -124,7 +125,8 @@ fn Parser.parse_command(edit self, text: Str) -> Command {
       kind = MessageKind.from_name(word) else fail expected("updates, acks, questions or replies")
       :delay(kind, @position_of(name), parse_number(extra))
     }
-    else => fail expected("publish, correct, takedown, read or delay after the time")
+    "show" => if rest.is_empty() { :show } else { fail expected("`TIME show`") }
+    else => fail expected("publish, correct, takedown, read, delay or show after the time")
   }
 }
 

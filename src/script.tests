@@ -15,6 +15,7 @@ test "reads each kind of line" {
     5   read quake at oslo
     9   takedown quake
     9   delay acks to paris by 300
+    9   show
     """)
   expect script.nodes == ["paris", "oslo"] and script.latency == Latency { least: 7, most: 9 }
   expect script.events == [
@@ -23,6 +24,7 @@ test "reads each kind of line" {
     Event { time: 5, command: :read("quake", 1) },
     Event { time: 9, command: :submit("quake", :taken_down) },
     Event { time: 9, command: :delay(:acks, 0, 300) },
+    Event { time: 9, command: :show },
   ]
 }
 
@@ -59,6 +61,7 @@ test "a mistake in a timed line is named" {
   expect refusal("chain a\n0 delay acks") == "2: expected `TIME delay KIND to NODE by MS`"
   expect refusal("chain a\n0 delay mail to a by 1")
     == "2: expected updates, acks, questions or replies"
+  expect refusal("chain a\n0 show s") == "2: expected `TIME show`"
   expect refusal("chain a\n0 shout").starts_with("2: expected publish, correct, ")
 }
 

@@ -2,7 +2,9 @@
 // arrives. What the nodes do then is up to the chain.
 import random
 import ./chain { Chain, MessageId, Outcome }
-import ./node { Answer, Content, Envelope, MessageKind, Position, ReadId, Version, kind_of }
+import ./node {
+  Answer, Content, Envelope, MessageKind, Position, ReadId, Version, VersionNumber, kind_of,
+}
 import ./script { Command, Latency, Script }
 
 // Milliseconds since the start.
@@ -15,6 +17,24 @@ pub data Edit { version: Version, sent: Time, committed: Time? = none, acknowled
 pub data Read { story: Text, position: Position, started: Time, order: Size }
 
 pub data AnsweredRead { read: Read, ended: Time, answer: Answer }
+
+// The versions of one story that one node held at some time.
+pub data Holding {
+  time: Time,
+  story: Text,
+  position: Position,
+  committed: VersionNumber,
+  pending: List<VersionNumber>,
+}
+
+// What one node did in the whole run.
+pub data Load {
+  direct_reads: Int = 0,
+  asked_reads: Int = 0,
+  questions_answered: Int = 0,
+  messages_received: Int = 0,
+  most_versions: Int = 1,  // of any one story at a time, counting the committed one
+}
 
 pub type Story {
   pub readonly name: Text,
@@ -45,6 +65,8 @@ pub type Simulation {
   pub readonly now: Time = 0,
   pub readonly stories: List<Story> = [],
   pub readonly answers: List<AnsweredRead> = [],  // in the order in which they were given
+  pub readonly holdings: List<Holding> = [],
+  pub readonly loads: List<Load>,
   links: Links,
   story_ids: Map<Text, StoryId> = Map(),
   agenda: Heap<Appointment> = Heap(),
@@ -55,7 +77,8 @@ pub type Simulation {
 // Runs the whole script, and goes on until every message has arrived.
 pub fn run(script: Script, seed: Int) -> Simulation {
   links = Links { latency: script.latency, rng: random.new(seed) }
-  var simulation = Simulation { names: script.nodes, links }
+  loads = List.filled(script.nodes.size, Load {})
+  var simulation = Simulation { names: script.nodes, loads, links }
   for event in script.events {
     simulation.run_until(event.time)
     simulation.now = event.time
@@ -63,6 +86,7 @@ pub fn run(script: Script, seed: Int) -> Simulation {
   }
 
   simulation.run_until(Int.max_value())
+  simulation.note_holdings()
   simulation
 }
 
@@ -71,7 +95,7 @@ fn Simulation.run_until(edit self, time: Time) {
     due = @agenda.pop(is_sooner) else panic("the agenda has a first item")
     @now = due.time
     match due.task {
-      :deliver(story, message) => @follow(story, @stories[story].chain.deliver(message))
+      :deliver(story, message) => @deliver(story, message)
     }
   }
 }
@@ -86,6 +110,7 @@ fn Simulation.perform(edit self, command: Command) {
     :submit(story, content) => @submit(@story_id(story), content)
     :read(story, position) => @start_read(@story_id(story), position)
     :delay(kind, to, extra) => @links.delays[(kind, to)] = extra
+    :show => @note_holdings()
   }
 }
 
@@ -102,7 +127,7 @@ fn Simulation.story_id(edit self, name: Str) -> StoryId {
 fn Simulation.submit(edit self, id: StoryId, content: Content) {
   edit story = @stories[id]
   story.edits.push(Edit { version: Version { number: story.edits.size + 1, content }, sent: @now })
-  @follow(id, story.chain.submit(content))
+  @follow(id, 0, story.chain.submit(content))
 }
 
 fn Simulation.start_read(edit self, id: StoryId, position: Position) {
@@ -110,13 +135,24 @@ fn Simulation.start_read(edit self, id: StoryId, position: Position) {
   read = Read { story: story.name, position, started: @now, order: @reads_started }
   story.open_reads[story.chain.next_read] = read
   @reads_started += 1
-  @follow(id, story.chain.start_read(position))
+  @follow(id, position, story.chain.start_read(position))
+}
+
+fn Simulation.deliver(edit self, id: StoryId, message: MessageId) {
+  edit chain = @stories[id].chain
+  envelope = chain.network.in_flight[message]
+  position = envelope.to
+  @loads[position].messages_received += 1
+  if envelope.message is :question(_, _) { @loads[position].questions_answered += 1 }
+  @follow(id, position, chain.deliver(message))
 }
 
 // Records what a node has just done, and schedules the arrival of any message that it sent.
-fn Simulation.follow(edit self, id: StoryId, take outcome: Outcome) {
+fn Simulation.follow(edit self, id: StoryId, position: Position, take outcome: Outcome) {
   edit story = @stories[id]
+  edit load = @loads[position]
   story.note_commit(@now)
+  load.most_versions = max(load.most_versions, 1 + story.chain.nodes[position].pending.size)
   match take outcome {
     :sent(message) => {
       arrival = @now + @links.travel_time(story.chain.network.in_flight[message])
@@ -124,10 +160,26 @@ fn Simulation.follow(edit self, id: StoryId, take outcome: Outcome) {
     }
     :answered(answer) => {
       read = story.open_reads.swap_remove(answer.read) else panic("a read is only answered once")
+      if answer.named is none { load.direct_reads += 1 } else { load.asked_reads += 1 }
       @answers.push(AnsweredRead { read, ended: @now, answer })
     }
     :acknowledged(number) => story.edits[number - 1].acknowledged = @now
     :dropped(_) => {}
+  }
+}
+
+fn Simulation.note_holdings(edit self) {
+  for story in @stories {
+    if story.edits.is_empty() { continue }
+    for node in story.chain.nodes {
+      @holdings.push(Holding {
+        time: @now,
+        story: story.name,
+        position: node.position,
+        committed: node.committed.number,
+        pending: node.pending.map(version => version.number),
+      })
+    }
   }
 }
 

@@ -85,3 +85,19 @@ test "travel times cover the latency's range, and stay in it" {
 
   expect times == Set.of([3, 4, 5])
 }
+
+test "versions pile up behind delayed acks, and are discarded when those arrive" {
+  simulation = play("""
+    chain a b
+    0   delay acks to a by 100
+    0   publish s One
+    10  correct s Two
+    20  takedown s
+    119 show
+    130 show
+    """)
+  at_head = simulation.holdings.filter(held => held.position == 0)
+  expect at_head.map(held => (held.time, held.committed, held.pending))
+    == [(119, 0, [1, 2, 3]), (130, 2, [3]), (140, 3, [])]
+  expect simulation.loads.map(load => load.most_versions) == [4, 1]
+}
