@@ -5,7 +5,7 @@ import ./simulation { Load, Simulation, Time }
 
 // A table with no rows is left out.
 pub fn render(run: Simulation) -> Text {
-  sections = [edits(run), answers(run), holdings(run), loads(run), summary(run)]
+  sections = [edits(run), answers(run), crowds(run), holdings(run), loads(run), summary(run)]
   sections.filter(section => not section.is_empty()).join("\n")
 }
 
@@ -34,7 +34,7 @@ fn answers(run: Simulation) -> Text {
       "{given.read.started}",
       "{given.ended}",
       run.names[given.read.position],
-      given.read.story,
+      run.stories[given.read.story].name,
       "v{given.answer.version.number}",
       route(given.answer),
       describe(given.answer.version.content),
@@ -42,6 +42,26 @@ fn answers(run: Simulation) -> Text {
   }
 
   layout("Answers", [">start", ">end", "node", "story", "version", "how", "text"], rows)
+}
+
+fn crowds(run: Simulation) -> Text {
+  var rows = List<List<Text>>()
+  for (story, crowd) in run.crowds {
+    for number in crowd.tallies.keys().sorted() {
+      tally = crowd.tallies[number]
+      rows.push([
+        "{crowd.start}",
+        run.stories[story].name,
+        "v{number}",
+        tally.reads.with_commas(),
+        tally.asked.with_commas(),
+        "{tally.first_start}..{tally.last_start}",
+        describe(tally.content),
+      ])
+    }
+  }
+
+  layout("Crowds", [">crowd", "story", "version", ">reads", ">asked tail", "started", "text"], rows)
 }
 
 fn holdings(run: Simulation) -> Text {

@@ -11,6 +11,7 @@ pub type Number = Int where 0 <= it <= max_number
 pub type Command =
   | submit(story: Text, content: Content)
   | read(story: Text, position: Position)
+  | crowd(story: Text, readers: Number, span: Number)
   | delay(kind: MessageKind, to: Position, extra: Number)
   | show
 
@@ -119,6 +120,11 @@ fn Parser.parse_command(edit self, text: Str) -> Command {
       [story, "at", name] = rest.words().list() else fail expected("`TIME read STORY at NODE`")
       :read(story, @position_of(name))
     }
+    "crowd" => {
+      [story, readers, "over", span] =
+        rest.words().list() else fail expected("`TIME crowd STORY READERS over MS`")
+      :crowd(story, parse_number(readers), parse_number(span))
+    }
     "delay" => {
       [word, "to", name, "by", extra] =
         rest.words().list() else fail expected("`TIME delay KIND to NODE by MS`")
@@ -126,7 +132,7 @@ fn Parser.parse_command(edit self, text: Str) -> Command {
       :delay(kind, @position_of(name), parse_number(extra))
     }
     "show" => if rest.is_empty() { :show } else { fail expected("`TIME show`") }
-    else => fail expected("publish, correct, takedown, read, delay or show after the time")
+    else => fail expected("publish, correct, takedown, read, crowd, delay or show after the time")
   }
 }
 

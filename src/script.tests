@@ -16,6 +16,7 @@ test "reads each kind of line" {
     9   takedown quake
     9   delay acks to paris by 300
     9   show
+    9   crowd quake 50 over 20
     """)
   expect script.nodes == ["paris", "oslo"] and script.latency == Latency { least: 7, most: 9 }
   expect script.events == [
@@ -25,6 +26,7 @@ test "reads each kind of line" {
     Event { time: 9, command: :submit("quake", :taken_down) },
     Event { time: 9, command: :delay(:acks, 0, 300) },
     Event { time: 9, command: :show },
+    Event { time: 9, command: :crowd("quake", 50, 20) },
   ]
 }
 
@@ -62,6 +64,7 @@ test "a mistake in a timed line is named" {
   expect refusal("chain a\n0 delay mail to a by 1")
     == "2: expected updates, acks, questions or replies"
   expect refusal("chain a\n0 show s") == "2: expected `TIME show`"
+  expect refusal("chain a\n0 crowd s 5") == "2: expected `TIME crowd STORY READERS over MS`"
   expect refusal("chain a\n0 shout").starts_with("2: expected publish, correct, ")
 }
 

@@ -2,6 +2,7 @@
 // arrives. What the nodes do then is up to the chain.
 import random
 import ./chain { Chain, MessageId, Outcome }
+import ./crowd { Crowd }
 import ./node {
   Answer, Content, Envelope, MessageKind, Position, ReadId, Version, VersionNumber, kind_of,
 }
@@ -10,11 +11,14 @@ import ./script { Command, Latency, Script }
 // Milliseconds since the start.
 pub type Time = Int
 
+pub type StoryId = Size
+pub type CrowdId = Size
+
 // An edit that was overtaken is never committed or acknowledged.
 pub data Edit { version: Version, sent: Time, committed: Time? = none, acknowledged: Time? = none }
 
 // `order` is how many reads, of any story, started before this one.
-pub data Read { story: Text, position: Position, started: Time, order: Size }
+pub data Read { story: StoryId, position: Position, started: Time, order: Size, crowd: CrowdId? }
 
 pub data AnsweredRead { read: Read, ended: Time, answer: Answer }
 
@@ -43,9 +47,7 @@ pub type Story {
   open_reads: Map<ReadId, Read> = Map(),
 }
 
-type StoryId = Size
-
-type Task = deliver(StoryId, MessageId)
+type Task = deliver(StoryId, MessageId) | admit_reader(CrowdId)
 
 // Tasks that are due at the same time run in the order in which they were scheduled.
 type Appointment { time: Time, order: Size, task: Task }
@@ -64,7 +66,8 @@ pub type Simulation {
   pub readonly names: List<Text>,
   pub readonly now: Time = 0,
   pub readonly stories: List<Story> = [],
-  pub readonly answers: List<AnsweredRead> = [],  // in the order in which they were given
+  pub readonly answers: List<AnsweredRead> = [],  // to readers who aren't in a crowd
+  pub readonly crowds: List<(StoryId, Crowd)> = [],
   pub readonly holdings: List<Holding> = [],
   pub readonly loads: List<Load>,
   links: Links,
@@ -96,6 +99,7 @@ fn Simulation.run_until(edit self, time: Time) {
     @now = due.time
     match due.task {
       :deliver(story, message) => @deliver(story, message)
+      :admit_reader(crowd) => @admit_reader(crowd)
     }
   }
 }
@@ -108,7 +112,12 @@ fn Simulation.schedule(edit self, time: Time, task: Task) {
 fn Simulation.perform(edit self, command: Command) {
   match command {
     :submit(story, content) => @submit(@story_id(story), content)
-    :read(story, position) => @start_read(@story_id(story), position)
+    :read(story, position) => @start_read(@story_id(story), position, none)
+    :crowd(story, readers, span) => {
+      id = @story_id(story)
+      @crowds.push((id, Crowd(@now, readers, span)))
+      @schedule_reader(@crowds.size - 1)
+    }
     :delay(kind, to, extra) => @links.delays[(kind, to)] = extra
     :show => @note_holdings()
   }
@@ -130,9 +139,20 @@ fn Simulation.submit(edit self, id: StoryId, content: Content) {
   @follow(id, 0, story.chain.submit(content))
 }
 
-fn Simulation.start_read(edit self, id: StoryId, position: Position) {
+// Only a crowd's next reader is on the agenda, so its size takes no memory.
+fn Simulation.schedule_reader(edit self, id: CrowdId) {
+  if @crowds[id].1.next_arrival() is some(time) { @schedule(time, :admit_reader(id)) }
+}
+
+fn Simulation.admit_reader(edit self, id: CrowdId) {
+  position = @crowds[id].1.admit(@names.size)
+  @start_read(@crowds[id].0, position, id)
+  @schedule_reader(id)
+}
+
+fn Simulation.start_read(edit self, id: StoryId, position: Position, crowd: CrowdId?) {
   edit story = @stories[id]
-  read = Read { story: story.name, position, started: @now, order: @reads_started }
+  read = Read { story: id, position, started: @now, order: @reads_started, crowd }
   story.open_reads[story.chain.next_read] = read
   @reads_started += 1
   @follow(id, position, story.chain.start_read(position))
@@ -161,7 +181,10 @@ fn Simulation.follow(edit self, id: StoryId, position: Position, take outcome: O
     :answered(answer) => {
       read = story.open_reads.swap_remove(answer.read) else panic("a read is only answered once")
       if answer.named is none { load.direct_reads += 1 } else { load.asked_reads += 1 }
-      @answers.push(AnsweredRead { read, ended: @now, answer })
+      match read.crowd {
+        some(crowd) => @crowds[crowd].1.count(read.started, answer)
+        none => @answers.push(AnsweredRead { read, ended: @now, answer })
+      }
     }
     :acknowledged(number) => story.edits[number - 1].acknowledged = @now
     :dropped(_) => {}

@@ -101,3 +101,56 @@ test "versions pile up behind delayed acks, and are discarded when those arrive"
     == [(119, 0, [1, 2, 3]), (130, 2, [3]), (140, 3, [])]
   expect simulation.loads.map(load => load.most_versions) == [4, 1]
 }
+
+// A script's lines, with few enough stories, nodes and times that they often meet.
+type Small = Int where 0 <= it <= 3
+type Gap = Int where 0 <= it <= 40
+
+type Line =
+  | publish(Bool)
+  | read(Bool, Small)
+  | crowd(Bool, Small, Gap)
+  | delay(MessageKind, Small, Gap)
+
+test "by the clock, no answer is stale or early" (
+  lines: List<(Gap, Line)>,
+  jitter: Gap,
+  seed: Int,
+) {
+  var text = "chain n0 n1 n2 n3\nlatency 0..{jitter}\n", time = 0, reads = 0
+  for index, (gap, line) in lines {
+    time += gap
+    text.add(match line {
+      :publish(story) => "{time} publish {story} text {index}\n"
+      :read(story, position) => "{time} read {story} at n{position}\n"
+      :crowd(story, size, span) => "{time} crowd {story} {size * 5} over {span}\n"
+      :delay(kind, position, extra) => "{time} delay {kind.name} to n{position} by {extra * 5}\n"
+    })
+
+    if line is :read(_, _) { reads += 1 }
+    if line is :crowd(_, size, _) { reads += size * 5 }
+  }
+
+  simulation = play(text, seed)
+  expect simulation.loads.sum(load => load.direct_reads + load.asked_reads) == reads
+  for given in simulation.answers {
+    edits = simulation.stories[given.read.story].edits
+    version = given.answer.version
+    expect not is_replaced(edits, version.number, given.read.started)
+    if version.number > 0 {
+      expect edits[version.number - 1].version == version
+      expect edits[version.number - 1].committed is some(at) and at <= given.ended
+    }
+  }
+
+  for (story, crowd) in simulation.crowds {
+    for number, tally in crowd.tallies {
+      expect not is_replaced(simulation.stories[story].edits, number, tally.last_start)
+    }
+  }
+}
+
+// Whether the tail had committed a newer version before this time.
+fn is_replaced(edits: [Edit], number: VersionNumber, time: Time) -> Bool {
+  edits[number..].any(newer => newer.committed is some(at) and at < time)
+}
