@@ -116,3 +116,20 @@ test "a crowd is spread over the nodes, and reported by version" with scenarios 
     expect printed.ends_with("The tail served 50 of 100 reads, and answered 9 questions.\n")
   })
 }
+
+const correction_example: [u8] = embed "../examples/correction.txt"
+const breaking_story_example: [u8] = embed "../examples/breaking-story.txt"
+
+test "the examples show what their comments say" with scenarios {
+  with_tool(() => {
+    write_file("correction", correction_example)
+    expect run_command("correction").stdout.contains("""
+        105  125  london  quake  v1       tail named v1             "Quake kills 40"
+        125  125  oslo    quake  v2       direct                    "Quake injures 40"
+        126  146  paris   quake  v2       tail named v2             "Quake injures 40"
+        501  621  london  quake  v3       tail named v2, discarded  (taken down)
+      """)
+    write_file("breaking", breaking_story_example)
+    expect run_command("breaking").stdout.contains("The tail served 200,000 of 1,000,000 reads")
+  })
+}
