@@ -48,24 +48,84 @@ pub type Node {
   pub readonly committed: Version,
   pub readonly pending: Deque<Version>,  // oldest first
 }
+  claim @position <= @tail
+  claim if @position == @tail { @pending.is_empty() }
+  claim every version in @pending.items() { @committed.number < version.number }
+  claim every i in 0..@pending.size {
+    every j in 0..i { @pending.items()[j].number < @pending.items()[i].number }
+  }
+
+pub spec fn Node.holds(self, version: Version) -> Bool {
+  version == @committed or @pending.items().has(version)
+}
+
+pub spec fn Node.is_pending(self, number: Int) -> Bool {
+  any version in @pending.items() { version.number == number }
+}
+
+// Whether the node could act on news that this version is committed.
+pub spec fn Node.covers(self, number: Int) -> Bool {
+  number <= @committed.number or @is_pending(number)
+}
+
+// A node keeps its place, and only discards a version by committing a newer one.
+pub spec fn Node.follows(self, before: Node) -> Bool {
+  @position == before.position
+    and @tail == before.tail
+    and @committed.number >= before.committed.number
+    and every version in before.pending.items() { @covers(version.number) }
+}
+
+// Whether the node is as it was before, but for taking in this new version.
+pub spec fn Node.has_accepted(self, before: Node, version: Version) -> Bool {
+  if @position == @tail {
+    @committed == version
+  } else {
+    @committed == before.committed and @pending.items() == before.pending.items() + [version]
+  }
+}
+
+// Whether the node is as it was before, but for hearing that this version is committed.
+pub spec fn Node.has_learned(self, before: Node, number: Int) -> Bool {
+  (if number <= before.committed.number { @committed == before.committed })
+    and (if before.is_pending(number) { @committed.number == number })
+    and before.holds(@committed)
+    and (every version in @pending.items() { before.pending.items().has(version) })
+    and @newest() == before.newest()
+}
 
 pub fn Node.new(position: Position, tail: Position) -> Node {
+  require position <= tail
+
   Node { position, tail, committed: Version { number: 0, content: :unpublished }, pending: Deque() }
 }
 
 // Returns the number of the newest version that has reached this node.
 pub fn Node.newest(self) -> VersionNumber {
+  claim @covers(result) and result >= @committed.number
+  claim every version in @pending.items() { version.number <= result }
+
   if @pending.last() is some(version) { version.number } else { @committed.number }
 }
 
 // Takes an edit from an editor, and gives it the next number.
 pub fn Node.submit(edit self, take content: Content) -> Action {
   require @position == 0
+  claim @follows(old self)
+  claim @has_accepted(old self, Version { number: (old self).newest() + 1, content: old content })
 
   @accept(Version { number: @newest() + 1, content })
 }
 
 pub fn Node.start_read(self, read: ReadId) -> Action {
+  // With nothing pending, the node answers by itself. Otherwise it asks the tail.
+  claim (result is :answer(_)) == @pending.is_empty()
+  claim match result {
+    :answer(answer) => answer.read == read and answer.version == @committed
+    :send(envelope) => envelope.to == @tail and envelope.message == :question(read, @position)
+    else => false
+  }
+
   if @pending.is_empty() {
     :answer(Answer { read, version: @committed, named: none })
   } else {
@@ -74,6 +134,23 @@ pub fn Node.start_read(self, read: ReadId) -> Action {
 }
 
 pub fn Node.receive(edit self, take message: Message) -> Action {
+  claim @follows(old self)
+  claim match old message {
+    :update(version) if version.number > (old self).newest() => @has_accepted(old self, version)
+    :update(_) | :question(_, _) => identical(self, old self)
+    :ack(number) | :reply(_, number) => @has_learned(old self, number)
+  }
+
+  // A reply is always answered, with the version that the tail named if that's still here, and
+  // with a newer committed one if it has been discarded.
+  claim if old message is :reply(read, named) {
+    result is :answer(answer)
+      and answer.read == read
+      and answer.version == @committed
+      and (if (old self).is_pending(named) { answer.version.number == named })
+      and (if named <= old @committed.number { answer.version == old @committed })
+  }
+
   match take message {
     :update(version) if version.number <= @newest() => :drop(version.number)
     :update(version) => @accept(version)
@@ -93,6 +170,8 @@ pub fn Node.receive(edit self, take message: Message) -> Action {
 
 // The tail commits a new version at once. Any other node holds it as pending, and passes it on.
 fn Node.accept(edit self, take version: Version) -> Action {
+  proved require version.number > @newest()
+
   if @position == @tail {
     @committed = version
     return @pass_ack(@committed.number)
@@ -104,6 +183,8 @@ fn Node.accept(edit self, take version: Version) -> Action {
 
 // Commits the version with this number, and discards those before it. Late news changes nothing.
 fn Node.commit(edit self, number: VersionNumber) {
+  claim @follows(old self) and @has_learned(old self, number)
+
   while @pending.first() is some(oldest) and oldest.number <= number {
     @committed = @pending.remove(0)
   }
