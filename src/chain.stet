@@ -1,6 +1,7 @@
 // One story's nodes, and the messages between them that haven't arrived yet.
 //
 // The caller chooses which message arrives next, so nothing here depends on timing.
+import ./history { History }
 import ./node { Action, Answer, Content, Envelope, Node, Position, ReadId, VersionNumber }
 
 pub type MessageId = Size
@@ -35,7 +36,25 @@ pub type Chain {
   pub readonly nodes: List<Node>,
   pub readonly network: Network = Network {},
   pub readonly next_read: ReadId = 0,  // the id that the next read will get
+  history: ProofOnly<History> = proof_only(History.new()),
 }
+  // These hold after every step, whatever order the messages arrive in.
+  claim @history.never_goes_back()
+  claim @history.shows_only_commits()
+
+  // The rest say why.
+  claim @nodes.size > 0 and @history.commits.has(0)
+  claim every position, each in @nodes {
+    each.position == position and each.tail == @nodes.size - 1
+  }
+  claim @history.written.size == @nodes[0].newest() + 1 and @history.floors.size == @next_read
+  claim every each in @nodes { is_sound(each, @history) }
+  claim every number: Int {
+    if @history.commits.has(number) { number <= tail_version(@nodes) }
+  }
+  claim every _, envelope in @network.in_flight { is_truthful(envelope, @nodes, @history) }
+  claim every floor in @history.floors { floor <= tail_version(@nodes) }
+  claim @history.respects_floors()
 
 pub fn Chain.new(length: Size) -> Chain {
   require length > 0
@@ -47,19 +66,87 @@ pub fn Chain.new(length: Size) -> Chain {
 pub fn Chain.committed(self) -> VersionNumber { @nodes[@nodes.size - 1].committed.number }
 
 pub fn Chain.submit(edit self, take content: Content) -> Outcome {
-  @network.carry(@nodes[0].submit(content))
+  claim @history == recorded((old @history).with_edit(old content), result, @nodes)
+
+  @history = proof_only(@history.with_edit(content))
+  outcome = @network.carry(@nodes[0].submit(content))
+  @history = proof_only(recorded(@history, outcome, @nodes))
+  outcome
 }
 
 pub fn Chain.start_read(edit self, position: Position) -> Outcome {
   require position < @nodes.size
+  claim @history
+    == recorded((old @history).with_read(old @next_read, tail_version(@nodes)), result, @nodes)
 
+  // A node with nothing pending answers at once, and what it serves is the tail's version.
+  claim (result is :answered(_)) == @nodes[position].pending.is_empty()
+  claim if result is :answered(answer) {
+    answer.read == old @next_read and answer.version.number == tail_version(@nodes)
+  }
+
+  @history = proof_only(@history.with_read(@next_read, tail_version(@nodes)))
   action = @nodes[position].start_read(@next_read)
   @next_read += 1
-  @network.carry(action)
+  outcome = @network.carry(action)
+  @history = proof_only(recorded(@history, outcome, @nodes))
+  outcome
 }
 
 pub fn Chain.deliver(edit self, id: MessageId) -> Outcome {
+  claim @history == recorded(old @history, result, @nodes)
+
+  // A node answers with the version that the tail named, unless it has since committed a newer one.
+  claim if (old @network.in_flight).get(id) is some(envelope)
+      and envelope.message is :reply(read, named) {
+    result is :answered(answer)
+      and answer.read == read
+      and answer.version.number == max(named, (old @nodes)[envelope.to].committed.number)
+  }
+
   Envelope { to, message } =
     @network.in_flight.swap_remove(id) else panic("a message is only delivered once")
-  @network.carry(@nodes[to].receive(message))
+  outcome = @network.carry(@nodes[to].receive(message))
+  @history = proof_only(recorded(@history, outcome, @nodes))
+  outcome
+}
+
+// The terms that the claims above use.
+
+spec fn tail_version(nodes: [Node]) -> Int {
+  if nodes.last() is some(tail) { tail.committed.number } else { 0 }
+}
+
+// A node only holds what editors wrote, and only commits what the tail has. Every version that the
+// tail has committed came through it, so with nothing pending it's as new as the tail.
+spec fn is_sound(node: Node, history: History) -> Bool {
+  history.commits.has(node.committed.number)
+    and history.was_written(node.committed)
+    and (every version in node.pending.items() { history.was_written(version) })
+    and every number: Int {
+      if history.commits.has(number) { node.covers(number) }
+    }
+}
+
+// What a message says stays true for as long as it's delayed.
+spec fn is_truthful(envelope: Envelope, nodes: [Node], history: History) -> Bool {
+  envelope.to < nodes.size and match envelope.message {
+    :update(version) => envelope.to > 0
+      and history.was_written(version)
+      and every position in 0..envelope.to { nodes[position].covers(version.number) }
+    :ack(number) => history.commits.has(number)
+    :question(read, asker) =>
+      envelope.to == nodes.size - 1 and asker < nodes.size and read < history.floors.size
+    :reply(read, named) => history.commits.has(named) and history.is_fresh(read, named)
+  }
+}
+
+// Adds what a step showed to a reader or an editor, and the version that the tail is left with.
+spec fn recorded(history: History, outcome: Outcome, nodes: [Node]) -> History {
+  next = history.with_commit(tail_version(nodes))
+  match outcome {
+    :answered(answer) => next.with_event(:answered(answer))
+    :acknowledged(number) => next.with_event(:acknowledged(number))
+    :sent(_) | :dropped(_) => next
+  }
 }

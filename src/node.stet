@@ -55,45 +55,6 @@ pub type Node {
     every j in 0..i { @pending.items()[j].number < @pending.items()[i].number }
   }
 
-pub spec fn Node.holds(self, version: Version) -> Bool {
-  version == @committed or @pending.items().has(version)
-}
-
-pub spec fn Node.is_pending(self, number: Int) -> Bool {
-  any version in @pending.items() { version.number == number }
-}
-
-// Whether the node could act on news that this version is committed.
-pub spec fn Node.covers(self, number: Int) -> Bool {
-  number <= @committed.number or @is_pending(number)
-}
-
-// A node keeps its place, and only discards a version by committing a newer one.
-pub spec fn Node.follows(self, before: Node) -> Bool {
-  @position == before.position
-    and @tail == before.tail
-    and @committed.number >= before.committed.number
-    and every version in before.pending.items() { @covers(version.number) }
-}
-
-// Whether the node is as it was before, but for taking in this new version.
-pub spec fn Node.has_accepted(self, before: Node, version: Version) -> Bool {
-  if @position == @tail {
-    @committed == version
-  } else {
-    @committed == before.committed and @pending.items() == before.pending.items() + [version]
-  }
-}
-
-// Whether the node is as it was before, but for hearing that this version is committed.
-pub spec fn Node.has_learned(self, before: Node, number: Int) -> Bool {
-  (if number <= before.committed.number { @committed == before.committed })
-    and (if before.is_pending(number) { @committed.number == number })
-    and before.holds(@committed)
-    and (every version in @pending.items() { before.pending.items().has(version) })
-    and @newest() == before.newest()
-}
-
 pub fn Node.new(position: Position, tail: Position) -> Node {
   require position <= tail
 
@@ -111,7 +72,7 @@ pub fn Node.newest(self) -> VersionNumber {
 // Takes an edit from an editor, and gives it the next number.
 pub fn Node.submit(edit self, take content: Content) -> Action {
   require @position == 0
-  claim @follows(old self)
+  claim @follows(old self) and not asks_tail(result)
   claim @has_accepted(old self, Version { number: (old self).newest() + 1, content: old content })
 
   @accept(Version { number: @newest() + 1, content })
@@ -134,11 +95,16 @@ pub fn Node.start_read(self, read: ReadId) -> Action {
 }
 
 pub fn Node.receive(edit self, take message: Message) -> Action {
-  claim @follows(old self)
+  claim @follows(old self) and not asks_tail(result)
   claim match old message {
     :update(version) if version.number > (old self).newest() => @has_accepted(old self, version)
     :update(_) | :question(_, _) => identical(self, old self)
     :ack(number) | :reply(_, number) => @has_learned(old self, number)
+  }
+
+  // A question gets the number of the committed version.
+  claim if old message is :question(read, asker) {
+    result == :send(Envelope { to: asker, message: :reply(read, @committed.number) })
   }
 
   // A reply is always answered, with the version that the tail named if that's still here, and
@@ -196,4 +162,49 @@ fn Node.pass_ack(self, number: VersionNumber) -> Action {
   } else {
     :send(Envelope { to: @position - 1, message: :ack(number) })
   }
+}
+
+// The terms that the claims above use.
+
+pub spec fn Node.holds(self, version: Version) -> Bool {
+  version == @committed or @pending.items().has(version)
+}
+
+pub spec fn Node.is_pending(self, number: Int) -> Bool {
+  any version in @pending.items() { version.number == number }
+}
+
+// Whether the node could act on news that this version is committed.
+pub spec fn Node.covers(self, number: Int) -> Bool {
+  number <= @committed.number or @is_pending(number)
+}
+
+// A node keeps its place, and only discards a version by committing a newer one.
+pub spec fn Node.follows(self, before: Node) -> Bool {
+  @position == before.position
+    and @tail == before.tail
+    and @committed.number >= before.committed.number
+    and every version in before.pending.items() { @covers(version.number) }
+}
+
+// Whether the node is as it was before, but for taking in this new version.
+pub spec fn Node.has_accepted(self, before: Node, version: Version) -> Bool {
+  if @position == @tail {
+    @committed == version
+  } else {
+    @committed == before.committed and @pending.items() == before.pending.items() + [version]
+  }
+}
+
+// Whether the node is as it was before, but for hearing that this version is committed.
+pub spec fn Node.has_learned(self, before: Node, number: Int) -> Bool {
+  (if number <= before.committed.number { @committed == before.committed })
+    and (if before.is_pending(number) { @committed.number == number })
+    and before.holds(@committed)
+    and (every version in @pending.items() { before.pending.items().has(version) })
+    and @newest() == before.newest()
+}
+
+pub spec fn asks_tail(action: Action) -> Bool {
+  action is :send(envelope) and envelope.message is :question(_, _)
 }
