@@ -12,3 +12,14 @@
 4. Every node serves readers by itself, and asks the tail only while it holds an unfinished update of that story.
 5. A node that has asked the tail answers with the version that the tail named. If it has already discarded that one, it answers with a newer committed one.
 6. When the messages have all arrived, every read has one answer, and every node holds the last edit of each story and nothing else.
+
+## Other rules
+- Within one millisecond, messages and a crowd's readers go in the order in which they were scheduled. The script's lines for that time follow, from top to bottom.
+- Only messages between nodes take time. Readers and editors reach a node at once, and a busy node doesn't slow down.
+- A delay applies to messages that are sent while it's in force, and replaces any earlier delay of that kind to that node.
+- A story that the tail has never committed is served as `v0`, `(not published)`. If it has no edits at all, it isn't listed among the retained versions.
+- An edit that was overtaken is reported as `never` committed and `never` acknowledged.
+- A takedown is kept as a version with no text.
+- A chain may have one node, which is both head and tail.
+- After the script's last line, the run goes on until every crowd has read and every message has arrived.
+- A script with a mistake in it isn't played at all, and only the first mistake is reported.
