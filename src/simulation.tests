@@ -1,3 +1,5 @@
+import ./drawn { Draft, Plan, busy_draft }
+
 fn play(text: Str, seed: Int = 1) -> Simulation { run(script.parse(text), seed) }
 
 // Each answer as (started, ended, version, the number that the tail named).
@@ -102,52 +104,58 @@ test "versions pile up behind delayed acks, and are discarded when those arrive"
   expect simulation.loads.map(load => load.most_versions) == [4, 1]
 }
 
-// A script's lines, with few enough stories, nodes and times that they often meet.
-type Small = Int where 0 <= it <= 3
-type Gap = Int where 0 <= it <= 40
+test "by the clock, no answer is stale, early or altered" (draft: Draft, seed: Int) {
+  audit(draft.plan(), seed)
+}
 
-type Line =
-  | publish(Bool)
-  | read(Bool, Small)
-  | crowd(Bool, Small, Gap)
-  | delay(MessageKind, Small, Gap)
+test "no answer to a long, busy script is stale, early or altered" {
+  seed = each(0..30)
+  audit(busy_draft(seed).plan(), seed)
+}
 
-test "by the clock, no answer is stale or early" (
-  lines: List<(Gap, Line)>,
-  jitter: Gap,
-  seed: Int,
-) {
-  var text = "chain n0 n1 n2 n3\nlatency 0..{jitter}\n", time = 0, reads = 0
-  for index, (gap, line) in lines {
-    time += gap
-    text.add(match line {
-      :publish(story) => "{time} publish {story} text {index}\n"
-      :read(story, position) => "{time} read {story} at n{position}\n"
-      :crowd(story, size, span) => "{time} crowd {story} {size * 5} over {span}\n"
-      :delay(kind, position, extra) => "{time} delay {kind.name} to n{position} by {extra * 5}\n"
-    })
+fn audit(plan: Plan, seed: Int) {
+  simulation = play(plan.script, seed)
+  reads = plan.lines.sum(((_, line)) => match line {
+    :read(_, _) => 1
+    :crowd(_, readers, _) => readers
+    else => 0
+  })
 
-    if line is :read(_, _) { reads += 1 }
-    if line is :crowd(_, size, _) { reads += size * 5 }
-  }
-
-  simulation = play(text, seed)
   expect simulation.loads.sum(load => load.direct_reads + load.asked_reads) == reads
   for given in simulation.answers {
-    edits = simulation.stories[given.read.story].edits
+    story = simulation.stories[given.read.story]
     version = given.answer.version
-    expect not is_replaced(edits, version.number, given.read.started)
-    if version.number > 0 {
-      expect edits[version.number - 1].version == version
-      expect edits[version.number - 1].committed is some(at) and at <= given.ended
-    }
+    expect version.content == as_written(plan, story.name, version.number)
+    expect not is_replaced(story.edits, version.number, given.read.started)
+    expect is_committed(story.edits, version.number, given.ended)
+    if version.number > 0 { expect story.edits[version.number - 1].version == version }
   }
 
-  for (story, crowd) in simulation.crowds {
+  // A crowd doesn't record when its reads ended, but a question and its reply can't take longer.
+  longest_delay = plan.lines.map(((_, line)) => if line is :delay(_, _, ms) { ms } else { 0 }).max()
+  round_trip = 2 * (plan.most + (longest_delay else 0))
+  for (id, crowd) in simulation.crowds {
+    story = simulation.stories[id]
     for number, tally in crowd.tallies {
-      expect not is_replaced(simulation.stories[story].edits, number, tally.last_start)
+      first_end = tally.first_start + if tally.asked > 0 { round_trip } else { 0 }
+      expect tally.content == as_written(plan, story.name, number)
+      expect not is_replaced(story.edits, number, tally.last_start)
+      expect is_committed(story.edits, number, first_end)
     }
   }
+}
+
+// Returns what the script gave as this version.
+fn as_written(plan: Plan, name: Str, number: VersionNumber) -> Content {
+  if number == 0 { return :unpublished }
+
+  story = drawn.Story.from_name(name) else panic("the script has no such story")
+  if plan.written[story][number - 1] is some(text) { :text(text) } else { :taken_down }
+}
+
+// Whether the tail had committed this version by this time.
+fn is_committed(edits: [Edit], number: VersionNumber, time: Time) -> Bool {
+  number == 0 or (edits[number - 1].committed is some(at) and at <= time)
 }
 
 // Whether the tail had committed a newer version before this time.
