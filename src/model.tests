@@ -1,0 +1,291 @@
+// A slow, plain version of the whole command, written from README.md and NOTES.md. It shares no
+// code with the program, so that one slip can't change both. Keep it that way.
+//
+// It logs all that happens, and works the report out from the logs at the end. To get the same
+// travel times as the program, it draws one number for each message that's sent.
+import random
+import ./drawn { Kind, Line, Plan, Story }
+
+// `number` is a version's, and `read` is a place in the log of reads.
+data Letter { story: Story, kind: Kind, to: Int, number: Int = 0, read: Int = 0 }
+
+// A crowd goes by its place among the plan's lines.
+type Due = letter(Letter) | reader(crowd: Int, index: Int)
+
+data Write { story: Story, number: Int, sent: Int }
+
+data Visit {
+  story: Story,
+  node: Int,
+  crowd: Int?,
+  start: Int,
+  end: Int = -1,
+  number: Int = -1,
+  named: Int? = none,
+}
+
+type Row = List<Text>
+
+pub type Model {
+  plan: Plan,
+  rng: random.Rng,
+  now: Int = 0,
+  due: List<(Int, Due)> = [],  // in the order in which they were scheduled
+  delays: List<(Kind, Int, Int)> = [],
+  held: Map<(Story, Int), List<Int>> = Map(),  // the committed version, then the pending ones
+  most_held: Map<Int, Int> = Map(),
+  stories: List<Story> = [],  // in the order in which the script first names them
+  writes: List<Write> = [],
+  pub readonly commit_times: Map<(Story, Int), Int> = Map(),
+  ack_times: Map<(Story, Int), Int> = Map(),
+  visits: List<Visit> = [],
+  arrived: List<Letter> = [],
+  shown: List<Row> = [],
+}
+
+pub fn Model.new(plan: Plan, seed: Int) -> Model {
+  var model = Model { plan, rng: random.new(seed) }
+  for place, (time, line) in plan.lines {
+    while model.due.any(((at, _)) => at <= time) { model.take_next() }
+    model.now = time
+    model.obey(place, line)
+  }
+
+  while not model.due.is_empty() { model.take_next() }
+  model.show()
+  model
+}
+
+fn Model.obey(edit self, place: Int, line: Line) {
+  match line {
+    :write(story) | :take_down(story) => {
+      @stories.push_unique(story)
+      number = @writes.count(write => write.story == story) + 1
+      @writes.push(Write { story, number, sent: @now })
+      @update(story, 0, number)
+    }
+    :read(story, node) => {
+      @stories.push_unique(story)
+      @visit(story, node, none)
+    }
+    :crowd(story, readers, _) => {
+      @stories.push_unique(story)
+      if readers > 0 { @due.push((@now, :reader(place, 0))) }
+    }
+    :delay(kind, node, extra) => @delays.push((kind, node, extra))
+    :show => @show()
+  }
+}
+
+fn Model.take_next(edit self) {
+  soonest = @due.map(((at, _)) => at).min() else panic("something is due")
+  first = @due.find_where(((at, _)) => at == soonest) else panic("something is due then")
+  @now = soonest
+  match @due.remove(first).1 {
+    :letter(letter) => @arrive(letter)
+    :reader(place, index) => {
+      (start, :crowd(story, readers, span)) = @plan.lines[place] else panic("it's a crowd's line")
+      @visit(story, index % @plan.length, place)
+      next = index + 1
+      if next < readers {
+        @due.push((start + next * span / readers, :reader(place, next)))
+      }
+    }
+  }
+}
+
+fn Model.post(edit self, letter: Letter) {
+  delay = @delays.last_where(((kind, to, _)) => kind == letter.kind and to == letter.to)
+  extra = if delay is some((_, _, ms)) { ms } else { 0 }
+  @due.push((@now + @rng.between(@plan.least, @plan.most) + extra, :letter(letter)))
+}
+
+// The nodes' rules.
+
+fn Model.tail(self) -> Int { @plan.length - 1 }
+
+fn Model.versions(self, story: Story, node: Int) -> List<Int> { @held.get((story, node)) else [0] }
+
+fn Model.arrive(edit self, letter: Letter) {
+  @arrived.push(letter)
+  Letter { story, kind, to, number, read } = letter
+  match kind {
+    :updates => @update(story, to, number)
+    :acks => {
+      @learn(story, to, number)
+      @ack(story, to, number)
+    }
+    :questions => {
+      named = @versions(story, @tail())[0]
+      @post(Letter { story, kind: :replies, to: @visits[read].node, number: named, read })
+    }
+    :replies => {
+      @learn(story, to, number)
+      @answer(read, number)
+    }
+  }
+}
+
+fn Model.update(edit self, story: Story, node: Int, number: Int) {
+  if @versions(story, node).any(held => held > number) { return }
+
+  if node == @tail() {
+    @held[(story, node)] = [number]
+    @commit_times[(story, number)] = @now
+    @ack(story, node, number)
+  } else {
+    @held[(story, node)] = @versions(story, node) + [number]
+    @most_held[node] = max(@most_held.get(node) else 1, @versions(story, node).size)
+    @post(Letter { story, kind: :updates, to: node + 1, number })
+  }
+}
+
+fn Model.ack(edit self, story: Story, node: Int, number: Int) {
+  if node == 0 {
+    @ack_times[(story, number)] = @now
+  } else {
+    @post(Letter { story, kind: :acks, to: node - 1, number })
+  }
+}
+
+fn Model.learn(edit self, story: Story, node: Int, number: Int) {
+  @held[(story, node)] = @versions(story, node).filter(held => held >= number)
+}
+
+fn Model.visit(edit self, story: Story, node: Int, crowd: Int?) {
+  read = @visits.size
+  @visits.push(Visit { story, node, crowd, start: @now })
+  if @versions(story, node).size == 1 {
+    @answer(read, none)
+  } else {
+    @post(Letter { story, kind: :questions, to: @tail(), read })
+  }
+}
+
+fn Model.answer(edit self, read: Int, named: Int?) {
+  visit = @visits[read]
+  @visits[read] = Visit { ..visit, end: @now, number: @versions(visit.story, visit.node)[0], named }
+}
+
+// The report.
+
+fn Model.show(edit self) {
+  for story in @stories.filter(story => @writes.any(write => write.story == story)) {
+    for node in 0..@plan.length {
+      names = @versions(story, node).map(number => "v{number}")
+      pending = if names.size == 1 { "-" } else { names[1..].join(" ") }
+      @shown.push(["{@now}", story.name, "n{node}", names[0], pending])
+    }
+  }
+}
+
+pub fn Model.report(self) -> Text {
+  served = @visits.count(visit => visit.node == @tail()).with_commas()
+  reads = counted(@visits.size, "read")
+  questions = counted(@arrived.count(letter => letter.kind == :questions), "question")
+  [
+    section("Edits", "story|version|sent|committed|acknowledged|text", "<<>>><", @edit_rows()),
+    section("Answers", "start|end|node|story|version|how|text", ">><<<<<", @answer_rows()),
+    section(
+      "Crowds",
+      "crowd|story|version|reads|asked tail|started|text",
+      "><<>><<",
+      @crowd_rows(),
+    ),
+    section("Retained versions", "time|story|node|committed|pending", "><<<<", @shown),
+    section("Load", load_headings, "<>>>>>>", List.filled_by(@plan.length, at => @load_row(at))),
+    "The tail served {served} of {reads}, and answered {questions}.\n",
+  ].join("")
+}
+
+const load_headings = "node|reads|direct|asked tail|questions|messages|most versions"
+
+fn Model.edit_rows(self) -> List<Row> {
+  var rows = List<Row>()
+  for Write { story, number, sent } in @writes.sorted_by(
+    write => @stories.find(write.story) else 0
+  ) {
+    committed = @commit_times.get((story, number)).map(at => "{at}") else "never"
+    acked = @ack_times.get((story, number)).map(at => "{at}") else "never"
+    rows.push([story.name, "v{number}", "{sent}", committed, acked, @text(story, number)])
+  }
+
+  rows
+}
+
+fn Model.answer_rows(self) -> List<Row> {
+  var rows = List<Row>()
+  for Visit { story, node, crowd, start, end, number, named } in @visits {
+    if crowd is not none { continue }
+
+    var how = "direct"
+    if named is some(was) {
+      how = "tail named v{was}{if was < number { ", discarded" } else { "" }}"
+    }
+
+    rows.push(["{start}", "{end}", "n{node}", story.name, "v{number}", how, @text(story, number)])
+  }
+
+  rows
+}
+
+fn Model.crowd_rows(self) -> List<Row> {
+  var rows = List<Row>()
+  for place, (time, line) in @plan.lines {
+    :crowd(story, _, _) = line else continue
+    for number in 0..=@writes.size {
+      got = @visits.filter(visit => visit.crowd == place and visit.number == number)
+      if got.is_empty() { continue }
+
+      asked = "{got.count(visit => visit.named is not none)}"
+      started = "{got[0].start}..{got[got.size - 1].start}"
+      text = @text(story, number)
+      rows.push(["{time}", story.name, "v{number}", "{got.size}", asked, started, text])
+    }
+  }
+
+  rows
+}
+
+fn Model.load_row(self, node: Int) -> Row {
+  visits = @visits.filter(visit => visit.node == node)
+  letters = @arrived.filter(letter => letter.to == node)
+  counts = [
+    visits.size,
+    visits.count(visit => visit.named is none),
+    visits.count(visit => visit.named is not none),
+    letters.count(letter => letter.kind == :questions),
+    letters.size,
+    @most_held.get(node) else 1,
+  ]
+  ["n{node}"] + counts.map(count => count.with_commas())
+}
+
+fn Model.text(self, story: Story, number: Int) -> Text {
+  if number == 0 { return "(not published)" }
+
+  if @plan.written[story][number - 1] is some(text) { "\"{text}\"" } else { "(taken down)" }
+}
+
+fn counted(count: Int, noun: Str) -> Text {
+  "{count.with_commas()} {noun}{if count == 1 { "" } else { "s" }}"
+}
+
+// `sides` has a < for each column that's aligned left, and a > for each that's aligned right.
+fn section(title: Str, headings: Str, sides: Str, rows: [Row]) -> Text {
+  if rows.is_empty() { return "" }
+
+  all_rows: List<Row> = [headings.split('|').map(heading => "{heading}")] + rows
+  widths = List.filled_by(sides.size, column => all_rows.map(row => row[column].size).max() else 0)
+  var text = "{title}\n"
+  for row in all_rows {
+    cells = List.filled_by(sides.size, column => match sides[column] {
+      '>' => row[column].pad_start(widths[column])
+      else => row[column].pad_end(widths[column])
+    })
+
+    text.add("{cells.join("  ").trim_end()}\n")
+  }
+
+  text + "\n"
+}

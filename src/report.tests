@@ -1,0 +1,23 @@
+// These tests compare the whole report, from the script's text on, with the plain model's.
+import ./drawn { Draft, busy_draft }
+import ./model { Model }
+import ./script
+
+fn checked_report(draft: Draft, seed: Int) -> Text {
+  plan = draft.plan()
+  printed = render(simulation.run(script.parse(plan.script), seed))
+  expect printed == Model(plan, seed).report()
+  printed
+}
+
+test "the report agrees with the model's" (draft: Draft, seed: Int) {
+  _ = checked_report(draft, seed)
+}
+
+test "the report agrees with the model's on long, busy scripts, which reach the rare cases" {
+  batch = each(0..5)
+  printed = List.filled_by(6, at => checked_report(busy_draft(batch * 6 + at), at)).join("")
+  for rare in ["never", "discarded", "(taken down)", "(not published)"] {
+    expect printed.contains(rare)
+  }
+}
