@@ -1,4 +1,5 @@
 import ./drawn { Draft, Plan, busy_draft }
+import ./model { Model }
 
 fn play(text: Str, seed: Int = 1) -> Simulation { run(script.parse(text), seed) }
 
@@ -113,8 +114,11 @@ test "no answer to a long, busy script is stale, early or altered" {
   audit(busy_draft(seed).plan(), seed)
 }
 
+// The texts come from the plan and the commit times from the model, so the simulation isn't judged
+// by its own records.
 fn audit(plan: Plan, seed: Int) {
   simulation = play(plan.script, seed)
+  commits = Model(plan, seed).commit_times
   reads = plan.lines.sum(((_, line)) => match line {
     :read(_, _) => 1
     :crowd(_, readers, _) => readers
@@ -123,42 +127,64 @@ fn audit(plan: Plan, seed: Int) {
 
   expect simulation.loads.sum(load => load.direct_reads + load.asked_reads) == reads
   for given in simulation.answers {
-    story = simulation.stories[given.read.story]
+    story = simulation.drawn_story(given.read.story)
     version = given.answer.version
-    expect version.content == as_written(plan, story.name, version.number)
-    expect not is_replaced(story.edits, version.number, given.read.started)
-    expect is_committed(story.edits, version.number, given.ended)
-    if version.number > 0 { expect story.edits[version.number - 1].version == version }
+    expect version.content == as_written(plan, story, version.number)
+    expect not is_replaced(commits, story, version.number, given.read.started)
+    expect is_committed(commits, story, version.number, given.ended)
+    expect version.number >= simulation.newest_known(given.read)
+    if version.number > 0 {
+      expect simulation.stories[given.read.story].edits[version.number - 1].version == version
+    }
   }
 
   // A crowd doesn't record when its reads ended, but a question and its reply can't take longer.
   longest_delay = plan.lines.map(((_, line)) => if line is :delay(_, _, ms) { ms } else { 0 }).max()
   round_trip = 2 * (plan.most + (longest_delay else 0))
   for (id, crowd) in simulation.crowds {
-    story = simulation.stories[id]
+    story = simulation.drawn_story(id)
     for number, tally in crowd.tallies {
       first_end = tally.first_start + if tally.asked > 0 { round_trip } else { 0 }
-      expect tally.content == as_written(plan, story.name, number)
-      expect not is_replaced(story.edits, number, tally.last_start)
-      expect is_committed(story.edits, number, first_end)
+      expect tally.content == as_written(plan, story, number)
+      expect not is_replaced(commits, story, number, tally.last_start)
+      expect is_committed(commits, story, number, first_end)
     }
   }
 }
 
+fn Simulation.drawn_story(self, id: StoryId) -> drawn.Story {
+  drawn.Story.from_name(@stories[id].name) else panic("the script has no such story")
+}
+
+// Returns the newest version that a listed reader or an editor had been told of when this read
+// started. Within one millisecond, only a direct answer to an earlier read is known to come first.
+fn Simulation.newest_known(self, read: Read) -> VersionNumber {
+  earlier =
+    @answers.filter(given => given.read.story == read.story and given.read.order < read.order)
+  seen = earlier.filter(given => given.answer.named is none or given.ended < read.started)
+  told = @stories[read.story].edits.filter(
+    change => change.acknowledged is some(at) and at < read.started
+  )
+  numbers =
+    seen.map(given => given.answer.version.number) + told.map(change => change.version.number)
+  numbers.max() else 0
+}
+
 // Returns what the script gave as this version.
-fn as_written(plan: Plan, name: Str, number: VersionNumber) -> Content {
+fn as_written(plan: Plan, story: drawn.Story, number: VersionNumber) -> Content {
   if number == 0 { return :unpublished }
 
-  story = drawn.Story.from_name(name) else panic("the script has no such story")
   if plan.written[story][number - 1] is some(text) { :text(text) } else { :taken_down }
 }
 
+type CommitTimes = Map<(drawn.Story, Int), Time>
+
 // Whether the tail had committed this version by this time.
-fn is_committed(edits: [Edit], number: VersionNumber, time: Time) -> Bool {
-  number == 0 or (edits[number - 1].committed is some(at) and at <= time)
+fn is_committed(commits: CommitTimes, story: drawn.Story, number: Int, time: Time) -> Bool {
+  number == 0 or (commits.get((story, number)) is some(at) and at <= time)
 }
 
 // Whether the tail had committed a newer version before this time.
-fn is_replaced(edits: [Edit], number: VersionNumber, time: Time) -> Bool {
-  edits[number..].any(newer => newer.committed is some(at) and at < time)
+fn is_replaced(commits: CommitTimes, story: drawn.Story, number: Int, time: Time) -> Bool {
+  commits.any(((of, newer), at) => of == story and newer > number and at < time)
 }
