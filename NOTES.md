@@ -14,12 +14,13 @@
 6. When the messages have all arrived, every read has one answer, and every node holds the last edit of each story and nothing else.
 
 ## Other rules
-- Within one millisecond, messages and a crowd's readers go in the order in which they were scheduled. The script's lines for that time follow, from top to bottom.
+- Within one millisecond, messages and a crowd's readers go in the order in which they were scheduled. The script's lines for that time follow, from top to bottom. If a line starts something that takes no time, such as a crowd's first read or a message at latency 0, that's done before the next line.
 - Only messages between nodes take time. Readers and editors reach a node at once, and a busy node doesn't slow down.
 - A delay applies to messages that are sent while it's in force, and replaces any earlier delay of that kind to that node.
 - A story that the tail has never committed is served as `v0`, `(not published)`. If it has no edits at all, it isn't listed among the retained versions.
 - An edit that was overtaken is reported as `never` committed and `never` acknowledged.
 - A takedown is kept as a version with no text.
+- The report prints a control character, such as a tab in a story's text, as U+FFFD, so that it can't break a table or command the terminal.
 - A chain may have one node, which is both head and tail.
 - After the script's last line, the run goes on until every crowd has read and every message has arrived.
 - A script with a mistake in it isn't played at all, and only the first mistake is reported.

@@ -1,5 +1,7 @@
 // These tests run the real main on a simulated machine.
 import server/scenarios { CommandResult, run_command, start_command, write_file }
+import ./drawn { busy_draft }
+import ./model { Model }
 
 const correction = """
   chain head middle tail
@@ -71,6 +73,8 @@ test "each kind of bad input has its message and exit code" with scenarios {
       == refused(1, "line 2: the chain has no node called b")
     write_file("binary", [u8(0xff)])
     expect run_command("binary") == refused(1, "the script isn't UTF-8")
+    expect run_command("--fast in") == refused(2, "unknown option --fast (see --help)")
+    expect run_command("--seed x in") == refused(2, "--seed has to be an integer (see --help)")
     expect run_command("--help").stdout.contains("usage")
   })
 }
@@ -96,6 +100,16 @@ test "a seed repeats its run" with scenarios {
     first = run_command("--seed 5", input: input)
     expect first.exit_code == 0 and first == run_command("--seed 5", input: input)
     expect first != run_command("--seed 6", input: input)
+  })
+}
+
+test "the command prints the model's report for the seed that it's given" with scenarios {
+  plan = drawn.Draft { ..busy_draft(0), jitter: 30 }.plan()
+  with_tool(() => {
+    for (options, seed) in [("", 1), ("--seed 7", 7), ("--seed -3", -3)] {
+      expect run_command(options, input: plan.script)
+        == CommandResult { stdout: Model(plan, seed).report() }
+    }
   })
 }
 

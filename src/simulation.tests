@@ -41,6 +41,12 @@ test "a chain of one node commits at once" {
   expect simulation.stories[0].edits[0].committed == 5
 }
 
+test "what takes no time is done before the script's next line" {
+  simulation = play("chain a b\nlatency 0\n0 crowd s 9 over 0\n0 publish s Text\n0 read s at a")
+  expect simulation.crowds[0].1.tallies.keys() == [0]
+  expect simulation.timings() == [(0, 0, 1, none)]
+}
+
 test "a delayed ack holds up the editor, but not the correction" {
   simulation = play("""
     chain a b c
