@@ -17,6 +17,7 @@ pub type Network {
   pub readonly in_flight: Map<MessageId, Envelope> = Map(),
   next_id: MessageId = 0,
 }
+  claim every id, _ in @in_flight { id < @next_id }
 
 fn Network.carry(edit self, take action: Action) -> Outcome {
   match take action {
@@ -42,6 +43,12 @@ pub type Chain {
   claim @history.never_goes_back()
   claim @history.shows_only_commits()
 
+  // No read is answered twice, and when all the messages have arrived, each has been answered.
+  claim every read: ReadId { @history.answer_count(read) <= 1 }
+  claim if @network.in_flight.is_empty() {
+    every read: ReadId { @history.answer_count(read) == Int(read < @next_read) }
+  }
+
   // The rest say why.
   claim @nodes.size > 0 and @history.commits.has(0)
   claim every position, each in @nodes {
@@ -55,6 +62,9 @@ pub type Chain {
   claim every _, envelope in @network.in_flight { is_truthful(envelope, @nodes, @history) }
   claim every floor in @history.floors { floor <= tail_version(@nodes) }
   claim @history.respects_floors()
+  claim every read: ReadId {
+    @history.answer_count(read) + @network.messages_about(read) == Int(read < @next_read)
+  }
 
 pub fn Chain.new(length: Size) -> Chain {
   require length > 0
@@ -115,6 +125,15 @@ pub fn Chain.deliver(edit self, id: MessageId) -> Outcome {
 
 spec fn tail_version(nodes: [Node]) -> Int {
   if nodes.last() is some(tail) { tail.committed.number } else { 0 }
+}
+
+// A read that's waiting has one message in flight, which is its question or its reply.
+spec fn Network.messages_about(self, read: ReadId) -> Int {
+  @in_flight.values().count(envelope => is_about(envelope, read))
+}
+
+spec fn is_about(envelope: Envelope, read: ReadId) -> Bool {
+  envelope.message is :question(id, _) | :reply(id, _) and id == read
 }
 
 // A node only holds what editors wrote, and only commits what the tail has. Every version that the

@@ -63,6 +63,10 @@ pub spec fn History.shows_only_commits(self) -> Bool {
   }
 }
 
+pub spec fn History.answer_count(self, read: ReadId) -> Int {
+  @events.count(event => event is :answered(answer) and answer.read == read)
+}
+
 pub spec fn History.was_written(self, version: Version) -> Bool {
   version.number < @written.size and @written[version.number] == version.content
 }
