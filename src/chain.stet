@@ -43,12 +43,6 @@ pub type Chain {
   claim @history.never_goes_back()
   claim @history.shows_only_commits()
 
-  // No read is answered twice, and when all the messages have arrived, each has been answered.
-  claim every read: ReadId { @history.answer_count(read) <= 1 }
-  claim if @network.in_flight.is_empty() {
-    every read: ReadId { @history.answer_count(read) == Int(read < @next_read) }
-  }
-
   // The rest say why.
   claim @nodes.size > 0 and @history.commits.has(0)
   claim every position, each in @nodes {
@@ -65,6 +59,8 @@ pub type Chain {
   claim every read: ReadId {
     @history.answer_count(read) + @network.messages_about(read) == Int(read < @next_read)
   }
+  claim every position in 1..@nodes.size { is_catching_up(@nodes, position, @network) }
+  claim every position in 0..@nodes.size { will_hear_of_commit(@nodes, position, @network) }
 
 pub fn Chain.new(length: Size) -> Chain {
   require length > 0
@@ -116,15 +112,64 @@ pub fn Chain.deliver(edit self, id: MessageId) -> Outcome {
 
   Envelope { to, message } =
     @network.in_flight.swap_remove(id) else panic("a message is only delivered once")
-  outcome = @network.carry(@nodes[to].receive(message))
+  action = @nodes[to].receive(message)
+
+  // The messages that are still in flight stay true, and so is any new one. Without these steps,
+  // the search is close to its limit.
+  spec next = @history.with_commit(tail_version(@nodes))
+  prove every _, envelope in @network.in_flight { is_truthful(envelope, @nodes, next) }
+  prove if action is :send(envelope) { is_truthful(envelope, @nodes, next) }
+
+  outcome = @network.carry(action)
   @history = proof_only(recorded(@history, outcome, @nodes))
   outcome
+}
+
+// No read is answered twice, and when all the messages have arrived, each has been answered.
+pub proof fn Chain.answers_each_read_once(self) {
+  claim every read: ReadId { @history.answer_count(read) <= 1 }
+  claim if @network.in_flight.is_empty() {
+    every read: ReadId { @history.answer_count(read) == Int(read < @next_read) }
+  }
+}
+
+// When all the messages have arrived, every node holds the last edit and nothing else.
+pub proof fn Chain.converges(self) {
+  require @network.in_flight.is_empty()
+  claim every each in @nodes { holds_only_last_edit(each, @history) }
+
+  prove every position in 0..@nodes.size { @nodes[position].newest() >= @history.last_edit() }
 }
 
 // The terms that the claims above use.
 
 spec fn tail_version(nodes: [Node]) -> Int {
   if nodes.last() is some(tail) { tail.committed.number } else { 0 }
+}
+
+spec fn holds_only_last_edit(node: Node, history: History) -> Bool {
+  node.pending.is_empty()
+    and node.committed.number == history.last_edit()
+    and history.was_written(node.committed)
+}
+
+// A node has the newest version of the node before it, or else that version is on its way here.
+spec fn is_catching_up(nodes: [Node], position: Int, network: Network) -> Bool {
+  if position < 1 or position >= nodes.size { return true }
+
+  newest = nodes[position - 1].newest()
+  nodes[position].newest() >= newest or any _, envelope in network.in_flight {
+    envelope.to == position and envelope.message is :update(version) and version.number == newest
+  }
+}
+
+// A node has committed the tail's version, or else an ack of it has yet to get back this far.
+spec fn will_hear_of_commit(nodes: [Node], position: Int, network: Network) -> Bool {
+  if position < 0 or position >= nodes.size { return true }
+
+  nodes[position].committed.number == tail_version(nodes) or any _, envelope in network.in_flight {
+    envelope.to >= position and envelope.message is :ack(number) and number == tail_version(nodes)
+  }
 }
 
 // A read that's waiting has one message in flight, which is its question or its reply.

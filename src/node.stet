@@ -102,6 +102,18 @@ pub fn Node.receive(edit self, take message: Message) -> Action {
     :ack(number) | :reply(_, number) => @has_learned(old self, number)
   }
 
+  // An update is passed on unless it was overtaken, and an ack always is.
+  claim if old message is :update(version) {
+    @newest() == max(version.number, (old self).newest())
+      and if version.number > (old self).newest() {
+        @passes_on(version, result)
+      } else {
+        result == :drop(version.number)
+      }
+  }
+
+  claim if old message is :ack(number) { @passes_back(number, result) }
+
   // A question gets the number of the committed version.
   claim if old message is :question(read, asker) {
     result == :send(Envelope { to: asker, message: :reply(read, @committed.number) })
@@ -203,6 +215,22 @@ pub spec fn Node.has_learned(self, before: Node, number: Int) -> Bool {
     and before.holds(@committed)
     and (every version in @pending.items() { before.pending.items().has(version) })
     and @newest() == before.newest()
+}
+
+// Whether the action sends this version toward the tail, or at the tail, acknowledges it.
+pub spec fn Node.passes_on(self, version: Version, action: Action) -> Bool {
+  if @position == @tail { return @passes_back(version.number, action) }
+
+  action is :send(envelope)
+    and envelope.to == @position + 1
+    and envelope.message == :update(version)
+}
+
+// Whether the action sends this ack toward the head, or at the head, tells the editor.
+pub spec fn Node.passes_back(self, number: VersionNumber, action: Action) -> Bool {
+  if @position == 0 { return action == :acknowledge(number) }
+
+  action is :send(envelope) and envelope.to == @position - 1 and envelope.message == :ack(number)
 }
 
 pub spec fn asks_tail(action: Action) -> Bool {
