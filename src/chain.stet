@@ -110,6 +110,9 @@ pub fn Chain.deliver(edit self, id: MessageId) -> Outcome {
       and answer.version.number == max(named, (old @nodes)[envelope.to].committed.number)
   }
 
+  // Messages can't go round forever, so they do all arrive if the caller keeps delivering them.
+  claim 0 <= @hops_left() < (old self).hops_left()
+
   Envelope { to, message } =
     @network.in_flight.swap_remove(id) else panic("a message is only delivered once")
   action = @nodes[to].receive(message)
@@ -121,6 +124,14 @@ pub fn Chain.deliver(edit self, id: MessageId) -> Outcome {
   prove if action is :send(envelope) { is_truthful(envelope, @nodes, next) }
 
   outcome = @network.carry(action)
+
+  // Only this node, and the one that it passes an update to, can have fallen behind.
+  prove every other, envelope in (old @network).in_flight {
+    other == id or @network.in_flight.get(other) == envelope
+  }
+
+  prove is_catching_up(@nodes, to, @network) and is_catching_up(@nodes, to + 1, @network)
+
   @history = proof_only(recorded(@history, outcome, @nodes))
   outcome
 }
@@ -169,6 +180,20 @@ spec fn will_hear_of_commit(nodes: [Node], position: Int, network: Network) -> B
 
   nodes[position].committed.number == tail_version(nodes) or any _, envelope in network.in_flight {
     envelope.to >= position and envelope.message is :ack(number) and number == tail_version(nodes)
+  }
+}
+
+// Returns the most deliveries that the messages in flight can lead to, counting their own.
+spec fn Chain.hops_left(self) -> Int {
+  @network.in_flight.values().sum(envelope => hops_from(envelope, @nodes.size))
+}
+
+spec fn hops_from(envelope: Envelope, length: Int) -> Int {
+  match envelope.message {
+    :update(_) => max(length - envelope.to, 0) + length - 1
+    :ack(_) => envelope.to + 1
+    :question(_, _) => 2
+    :reply(_, _) => 1
   }
 }
 
