@@ -64,6 +64,7 @@ pub type Chain {
 
 pub fn Chain.new(length: Size) -> Chain {
   require length > 0
+  claim result.nodes.size == length and result.network.in_flight.is_empty()
 
   Chain { nodes: List.filled_by(length, position => Node(position, length - 1)) }
 }
@@ -73,6 +74,7 @@ pub fn Chain.committed(self) -> VersionNumber { @nodes[@nodes.size - 1].committe
 
 pub fn Chain.submit(edit self, take content: Content) -> Outcome {
   claim @history == recorded((old @history).with_edit(old content), result, @nodes)
+  claim @network.only_adds(old @network, result)
 
   @history = proof_only(@history.with_edit(content))
   outcome = @network.carry(@nodes[0].submit(content))
@@ -84,6 +86,7 @@ pub fn Chain.start_read(edit self, position: Position) -> Outcome {
   require position < @nodes.size
   claim @history
     == recorded((old @history).with_read(old @next_read, tail_version(@nodes)), result, @nodes)
+  claim @network.only_adds(old @network, result)
 
   // A node with nothing pending answers at once, and what it serves is the tail's version.
   claim (result is :answered(_)) == @nodes[position].pending.is_empty()
@@ -101,6 +104,7 @@ pub fn Chain.start_read(edit self, position: Position) -> Outcome {
 
 pub fn Chain.deliver(edit self, id: MessageId) -> Outcome {
   claim @history == recorded(old @history, result, @nodes)
+  claim @network.only_adds(old @network, result) and not @network.in_flight.has(id)
 
   // A node answers with the version that the tail named, unless it has since committed a newer one.
   claim if (old @network.in_flight).get(id) is some(envelope)
@@ -181,6 +185,11 @@ spec fn will_hear_of_commit(nodes: [Node], position: Int, network: Network) -> B
   nodes[position].committed.number == tail_version(nodes) or any _, envelope in network.in_flight {
     envelope.to >= position and envelope.message is :ack(number) and number == tail_version(nodes)
   }
+}
+
+// Whether the caller has been told of any message that's new since before.
+pub spec fn Network.only_adds(self, before: Network, outcome: Outcome) -> Bool {
+  every id, _ in @in_flight { before.in_flight.has(id) or outcome == :sent(id) }
 }
 
 // Returns the most deliveries that the messages in flight can lead to, counting their own.

@@ -79,10 +79,14 @@ pub type Simulation {
 
 // Runs the whole script, and goes on until every message has arrived.
 pub fn run(script: Script, seed: Int) -> Simulation {
+  claim every story in result.stories { story.chain.network.in_flight.is_empty() }
+
   links = Links { latency: script.latency, rng: random.new(seed) }
   loads = List.filled(script.nodes.size, Load {})
   var simulation = Simulation { names: script.nodes, loads, links }
   for event in script.events {
+    invariant simulation.forgets_nothing()
+
     simulation.run_until(event.time)
     simulation.now = event.time
     simulation.perform(event.command)
@@ -94,7 +98,12 @@ pub fn run(script: Script, seed: Int) -> Simulation {
 }
 
 fn Simulation.run_until(edit self, time: Time) {
+  claim if (old self).forgets_nothing() { @forgets_nothing() }
+  claim if time == Int.max_value() { @agenda.is_empty() }
+
   while @agenda.peek() is some(first) and first.time <= time {
+    invariant if (old self).forgets_nothing() { @forgets_nothing() }
+
     due = @agenda.pop(is_sooner) else panic("the agenda has a first item")
     @now = due.time
     match due.task {
@@ -105,11 +114,18 @@ fn Simulation.run_until(edit self, time: Time) {
 }
 
 fn Simulation.schedule(edit self, time: Time, task: Task) {
+  claim @is_due(task)
+  claim every other: Task {
+    if (old self).is_due(other) { @is_due(other) }
+  }
+
   @agenda.push(Appointment { time, order: @scheduled, task }, is_sooner)
   @scheduled += 1
 }
 
 fn Simulation.perform(edit self, command: Command) {
+  claim if (old self).forgets_nothing() { @forgets_nothing() }
+
   match command {
     :submit(story, content) => @submit(@story_id(story), content)
     :read(story, position) => @start_read(@story_id(story), position, none)
@@ -125,6 +141,8 @@ fn Simulation.perform(edit self, command: Command) {
 
 // Adds the story if it's new, since a reader may ask for one that hasn't been published.
 fn Simulation.story_id(edit self, name: Str) -> StoryId {
+  claim if (old self).forgets_nothing() { @forgets_nothing() }
+
   if @story_ids.get(name) is some(id) { return id }
 
   id = @stories.size
@@ -134,6 +152,8 @@ fn Simulation.story_id(edit self, name: Str) -> StoryId {
 }
 
 fn Simulation.submit(edit self, id: StoryId, content: Content) {
+  claim if (old self).forgets_nothing() { @forgets_nothing() }
+
   edit story = @stories[id]
   story.edits.push(Edit { version: Version { number: story.edits.size + 1, content }, sent: @now })
   @follow(id, 0, story.chain.submit(content))
@@ -145,12 +165,16 @@ fn Simulation.schedule_reader(edit self, id: CrowdId) {
 }
 
 fn Simulation.admit_reader(edit self, id: CrowdId) {
+  claim if (old self).forgets_nothing() { @forgets_nothing() }
+
   position = @crowds[id].1.admit(@names.size)
   @start_read(@crowds[id].0, position, id)
   @schedule_reader(id)
 }
 
 fn Simulation.start_read(edit self, id: StoryId, position: Position, crowd: CrowdId?) {
+  claim if (old self).forgets_nothing() { @forgets_nothing() }
+
   edit story = @stories[id]
   read = Read { story: id, position, started: @now, order: @reads_started, crowd }
   story.open_reads[story.chain.next_read] = read
@@ -159,6 +183,8 @@ fn Simulation.start_read(edit self, id: StoryId, position: Position, crowd: Crow
 }
 
 fn Simulation.deliver(edit self, id: StoryId, message: MessageId) {
+  claim if (old self).forgets_only(id, message) { @forgets_nothing() }
+
   edit chain = @stories[id].chain
   envelope = chain.network.in_flight[message]
   position = envelope.to
@@ -169,6 +195,10 @@ fn Simulation.deliver(edit self, id: StoryId, message: MessageId) {
 
 // Records what a node has just done, and schedules the arrival of any message that it sent.
 fn Simulation.follow(edit self, id: StoryId, position: Position, take outcome: Outcome) {
+  claim if (old self).forgets_only(id, if old outcome is :sent(message) { message } else { none }) {
+    @forgets_nothing()
+  }
+
   edit story = @stories[id]
   edit load = @loads[position]
   story.note_commit(@now)
@@ -209,4 +239,22 @@ fn Simulation.note_holdings(edit self) {
 fn Story.note_commit(edit self, now: Time) {
   number = @chain.committed()
   if number > 0 and @edits[number - 1].committed is none { @edits[number - 1].committed = now }
+}
+
+// The terms that the claims above use.
+
+spec fn Simulation.is_due(self, task: Task) -> Bool {
+  any appointment in @agenda.items() { appointment.task == task }
+}
+
+// Whether every message that's in flight is on the agenda.
+spec fn Simulation.forgets_nothing(self) -> Bool { @forgets_only(0, none) }
+
+// The same, but for one message of one story, which is being dealt with.
+spec fn Simulation.forgets_only(self, busy: StoryId, in_hand: MessageId?) -> Bool {
+  every id, story in @stories {
+    every message, _ in story.chain.network.in_flight {
+      @is_due(:deliver(id, message)) or (id == busy and in_hand == message)
+    }
+  }
 }
