@@ -65,6 +65,7 @@ pub type Chain {
 pub fn Chain.new(length: Size) -> Chain {
   require length > 0
   claim result.nodes.size == length and result.network.in_flight.is_empty()
+  claim result.written() == [:unpublished]
 
   Chain { nodes: List.filled_by(length, position => Node(position, length - 1)) }
 }
@@ -74,6 +75,7 @@ pub fn Chain.committed(self) -> VersionNumber { @nodes[@nodes.size - 1].committe
 
 pub fn Chain.submit(edit self, take content: Content) -> Outcome {
   claim @history == recorded((old @history).with_edit(old content), result, @nodes)
+  claim @written() == (old self).written() + [old content]
   claim @network.only_adds(old @network, result)
 
   @history = proof_only(@history.with_edit(content))
@@ -86,6 +88,7 @@ pub fn Chain.start_read(edit self, position: Position) -> Outcome {
   require position < @nodes.size
   claim @history
     == recorded((old @history).with_read(old @next_read, tail_version(@nodes)), result, @nodes)
+  claim @written() == (old self).written()
   claim @network.only_adds(old @network, result)
 
   // A node with nothing pending answers at once, and what it serves is the tail's version.
@@ -104,6 +107,7 @@ pub fn Chain.start_read(edit self, position: Position) -> Outcome {
 
 pub fn Chain.deliver(edit self, id: MessageId) -> Outcome {
   claim @history == recorded(old @history, result, @nodes)
+  claim @written() == (old self).written()
   claim @network.only_adds(old @network, result) and not @network.in_flight.has(id)
 
   // A node answers with the version that the tail named, unless it has since committed a newer one.
@@ -151,9 +155,13 @@ pub proof fn Chain.answers_each_read_once(self) {
 // When all the messages have arrived, every node holds the last edit and nothing else.
 pub proof fn Chain.converges(self) {
   require @network.in_flight.is_empty()
-  claim every each in @nodes { holds_only_last_edit(each, @history) }
+  claim every each in @nodes {
+    each.pending.is_empty()
+      and each.committed.number == @written().size - 1
+      and each.committed.content == @written()[@written().size - 1]
+  }
 
-  prove every position in 0..@nodes.size { @nodes[position].newest() >= @history.last_edit() }
+  prove every position in 0..@nodes.size { @nodes[position].newest() >= @written().size - 1 }
 }
 
 // The terms that the claims above use.
@@ -162,11 +170,8 @@ spec fn tail_version(nodes: [Node]) -> Int {
   if nodes.last() is some(tail) { tail.committed.number } else { 0 }
 }
 
-spec fn holds_only_last_edit(node: Node, history: History) -> Bool {
-  node.pending.is_empty()
-    and node.committed.number == history.last_edit()
-    and history.was_written(node.committed)
-}
+// Returns what the editors wrote, by version number.
+pub spec fn Chain.written(self) -> [Content] { @history.written }
 
 // A node has the newest version of the node before it, or else that version is on its way here.
 spec fn is_catching_up(nodes: [Node], position: Int, network: Network) -> Bool {

@@ -67,9 +67,6 @@ pub spec fn History.answer_count(self, read: ReadId) -> Int {
   @events.count(event => event is :answered(answer) and answer.read == read)
 }
 
-// Returns the number of the last edit, or 0 if there has been none.
-pub spec fn History.last_edit(self) -> Int { @written.size - 1 }
-
 pub spec fn History.was_written(self, version: Version) -> Bool {
   version.number < @written.size and @written[version.number] == version.content
 }

@@ -46,6 +46,11 @@ pub type Story {
   chain: Chain,
   open_reads: Map<ReadId, Read> = Map(),
 }
+  // The edits that are reported are the ones that the chain was given.
+  claim @chain.written().size == @edits.size + 1 and @chain.written()[0] == :unpublished
+  claim every at, change in @edits {
+    change.version.number == at + 1 and @chain.written().get(at + 1) == change.version.content
+  }
 
 type Task = deliver(StoryId, MessageId) | admit_reader(CrowdId)
 
@@ -80,6 +85,7 @@ pub type Simulation {
 // Runs the whole script, and goes on until every message has arrived.
 pub fn run(script: Script, seed: Int) -> Simulation {
   claim every story in result.stories { story.chain.network.in_flight.is_empty() }
+  claim every story in result.stories { story.has_converged() }
 
   links = Links { latency: script.latency, rng: random.new(seed) }
   loads = List.filled(script.nodes.size, Load {})
@@ -94,6 +100,7 @@ pub fn run(script: Script, seed: Int) -> Simulation {
 
   simulation.run_until(Int.max_value())
   simulation.note_holdings()
+  proof simulation.finishes()
   simulation
 }
 
@@ -241,7 +248,28 @@ fn Story.note_commit(edit self, now: Time) {
   if number > 0 and @edits[number - 1].committed is none { @edits[number - 1].committed = now }
 }
 
+// With nothing left on the agenda, every message has arrived, and so the nodes agree.
+proof fn Simulation.finishes(self) {
+  require @forgets_nothing() and @agenda.is_empty()
+  claim every story in @stories { story.chain.network.in_flight.is_empty() }
+  claim every story in @stories { story.has_converged() }
+
+  prove every story in @stories { story.chain.network.in_flight.is_empty() }
+  prove every story in @stories { story.has_converged() } by { story.chain.converges() }
+}
+
 // The terms that the claims above use.
+
+// Whether every node holds the story's last edit and nothing else.
+pub spec fn Story.has_converged(self) -> Bool {
+  last = if @edits.last() is some(change) {
+    change.version
+  } else {
+    Version { number: 0, content: :unpublished }
+  }
+
+  every node in @chain.nodes { node.committed == last and node.pending.is_empty() }
+}
 
 spec fn Simulation.is_due(self, task: Task) -> Bool {
   any appointment in @agenda.items() { appointment.task == task }
