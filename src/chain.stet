@@ -76,6 +76,10 @@ pub fn Chain.committed(self) -> VersionNumber { @nodes[@nodes.size - 1].committe
 pub fn Chain.submit(edit self, take content: Content) -> Outcome {
   claim @history == recorded((old @history).with_edit(old content), result, @nodes)
   claim @written() == (old self).written() + [old content]
+  claim every read: ReadId {
+    if (old self).is_waiting(read) { @is_waiting(read) or answers(result, read) }
+  }
+
   claim @network.only_adds(old @network, result)
 
   @history = proof_only(@history.with_edit(content))
@@ -89,6 +93,12 @@ pub fn Chain.start_read(edit self, position: Position) -> Outcome {
   claim @history
     == recorded((old @history).with_read(old @next_read, tail_version(@nodes)), result, @nodes)
   claim @written() == (old self).written()
+  claim every read: ReadId {
+    if (old self).is_waiting(read) or read == old @next_read {
+      @is_waiting(read) or answers(result, read)
+    }
+  }
+
   claim @network.only_adds(old @network, result)
 
   // A node with nothing pending answers at once, and what it serves is the tail's version.
@@ -108,6 +118,10 @@ pub fn Chain.start_read(edit self, position: Position) -> Outcome {
 pub fn Chain.deliver(edit self, id: MessageId) -> Outcome {
   claim @history == recorded(old @history, result, @nodes)
   claim @written() == (old self).written()
+  claim every read: ReadId {
+    if (old self).is_waiting(read) { @is_waiting(read) or answers(result, read) }
+  }
+
   claim @network.only_adds(old @network, result) and not @network.in_flight.has(id)
 
   // A node answers with the version that the tail named, unless it has since committed a newer one.
@@ -209,6 +223,12 @@ spec fn hops_from(envelope: Envelope, length: Int) -> Int {
     :question(_, _) => 2
     :reply(_, _) => 1
   }
+}
+
+pub spec fn Chain.is_waiting(self, read: ReadId) -> Bool { @network.messages_about(read) > 0 }
+
+pub spec fn answers(outcome: Outcome, read: ReadId) -> Bool {
+  outcome is :answered(answer) and answer.read == read
 }
 
 // A read that's waiting has one message in flight, which is its question or its reply.

@@ -85,7 +85,7 @@ pub type Simulation {
 // Runs the whole script, and goes on until every message has arrived.
 pub fn run(script: Script, seed: Int) -> Simulation {
   claim every story in result.stories { story.chain.network.in_flight.is_empty() }
-  claim every story in result.stories { story.has_converged() }
+  claim every story in result.stories { story.open_reads.is_empty() and story.has_converged() }
 
   links = Links { latency: script.latency, rng: random.new(seed) }
   loads = List.filled(script.nodes.size, Load {})
@@ -190,7 +190,7 @@ fn Simulation.start_read(edit self, id: StoryId, position: Position, crowd: Crow
 }
 
 fn Simulation.deliver(edit self, id: StoryId, message: MessageId) {
-  claim if (old self).forgets_only(id, message) { @forgets_nothing() }
+  claim if (old self).forgets_only(id, Outcome.sent(message)) { @forgets_nothing() }
 
   edit chain = @stories[id].chain
   envelope = chain.network.in_flight[message]
@@ -202,9 +202,7 @@ fn Simulation.deliver(edit self, id: StoryId, message: MessageId) {
 
 // Records what a node has just done, and schedules the arrival of any message that it sent.
 fn Simulation.follow(edit self, id: StoryId, position: Position, take outcome: Outcome) {
-  claim if (old self).forgets_only(id, if old outcome is :sent(message) { message } else { none }) {
-    @forgets_nothing()
-  }
+  claim if (old self).forgets_only(id, old outcome) { @forgets_nothing() }
 
   edit story = @stories[id]
   edit load = @loads[position]
@@ -248,11 +246,12 @@ fn Story.note_commit(edit self, now: Time) {
   if number > 0 and @edits[number - 1].committed is none { @edits[number - 1].committed = now }
 }
 
-// With nothing left on the agenda, every message has arrived, and so the nodes agree.
+// With nothing left on the agenda, every message has arrived, so no read is open and the nodes
+// agree.
 proof fn Simulation.finishes(self) {
   require @forgets_nothing() and @agenda.is_empty()
   claim every story in @stories { story.chain.network.in_flight.is_empty() }
-  claim every story in @stories { story.has_converged() }
+  claim every story in @stories { story.open_reads.is_empty() and story.has_converged() }
 
   prove every story in @stories { story.chain.network.in_flight.is_empty() }
   prove every story in @stories { story.has_converged() } by { story.chain.converges() }
@@ -275,14 +274,19 @@ spec fn Simulation.is_due(self, task: Task) -> Bool {
   any appointment in @agenda.items() { appointment.task == task }
 }
 
-// Whether every message that's in flight is on the agenda.
+// Whether every message in flight is on the agenda, and every open read has a message in flight.
 spec fn Simulation.forgets_nothing(self) -> Bool { @forgets_only(0, none) }
 
-// The same, but for one message of one story, which is being dealt with.
-spec fn Simulation.forgets_only(self, busy: StoryId, in_hand: MessageId?) -> Bool {
+// The same, but for one outcome of one story, which is being dealt with.
+spec fn Simulation.forgets_only(self, busy: StoryId, in_hand: Outcome?) -> Bool {
   every id, story in @stories {
-    every message, _ in story.chain.network.in_flight {
-      @is_due(:deliver(id, message)) or (id == busy and in_hand == message)
-    }
+    (every message, _ in story.chain.network.in_flight {
+      @is_due(:deliver(id, message))
+        or (id == busy and in_hand is some(:sent(sent)) and sent == message)
+    })
+      and every read, _ in story.open_reads {
+        story.chain.is_waiting(read)
+          or (id == busy and in_hand is some(:answered(answer)) and answer.read == read)
+      }
   }
 }
