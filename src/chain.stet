@@ -39,7 +39,8 @@ pub type Chain {
   pub readonly next_read: ReadId = 0,  // the id that the next read will get
   history: ProofOnly<History> = proof_only(History.new()),
 }
-  // These hold after every step, whatever order the messages arrive in.
+  // These hold after every step, whatever order the messages arrive in. So do the lemmas
+  // `answers_each_read_once` and `converges`, below.
   claim @history.never_goes_back()
   claim @history.shows_only_commits()
 
@@ -75,6 +76,8 @@ pub fn Chain.committed(self) -> VersionNumber { @nodes[@nodes.size - 1].committe
 
 pub fn Chain.submit(edit self, take content: Content) -> Outcome {
   claim @history == recorded((old @history).with_edit(old content), result, @nodes)
+
+  // The simulation relies on these to keep track of edits, reads and messages.
   claim @written() == (old self).written() + [old content]
   claim every read: ReadId {
     if (old self).is_waiting(read) { @is_waiting(read) or answers(result, read) }
@@ -92,6 +95,8 @@ pub fn Chain.start_read(edit self, position: Position) -> Outcome {
   require position < @nodes.size
   claim @history
     == recorded((old @history).with_read(old @next_read, tail_version(@nodes)), result, @nodes)
+
+  // The simulation relies on these to keep track of edits, reads and messages.
   claim @written() == (old self).written()
   claim every read: ReadId {
     if (old self).is_waiting(read) or read == old @next_read {
@@ -117,6 +122,8 @@ pub fn Chain.start_read(edit self, position: Position) -> Outcome {
 
 pub fn Chain.deliver(edit self, id: MessageId) -> Outcome {
   claim @history == recorded(old @history, result, @nodes)
+
+  // The simulation relies on these to keep track of edits, reads and messages.
   claim @written() == (old self).written()
   claim every read: ReadId {
     if (old self).is_waiting(read) { @is_waiting(read) or answers(result, read) }
@@ -175,6 +182,7 @@ pub proof fn Chain.converges(self) {
       and each.committed.content == @written()[@written().size - 1]
   }
 
+  // The last edit has got from each node to the next, so the tail has committed it.
   prove every position in 0..@nodes.size { @nodes[position].newest() >= @written().size - 1 }
 }
 

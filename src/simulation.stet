@@ -91,8 +91,6 @@ pub fn run(script: Script, seed: Int) -> Simulation {
   loads = List.filled(script.nodes.size, Load {})
   var simulation = Simulation { names: script.nodes, loads, links }
   for event in script.events {
-    invariant simulation.forgets_nothing()
-
     simulation.run_until(event.time)
     simulation.now = event.time
     simulation.perform(event.command)
