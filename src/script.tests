@@ -38,6 +38,11 @@ test "the chain comes first, and is set once" {
   expect refusal("chain a\nchain b") == "2: there's already a `chain` line"
 }
 
+test "a comment after the chain's nodes doesn't become more nodes" {
+  expect refusal("chain london oslo {each("# head first", "#head first")}")
+    == "1: a node's name can't start with #, and a comment needs a line of its own"
+}
+
 test "the latency is set once, before any event" {
   expect parse("chain a").latency == Latency { least: 10, most: 10 }
   expect parse("chain a\nlatency 0").latency == Latency { least: 0, most: 0 }
