@@ -1,3 +1,5 @@
+import ./drawn { Draft }
+
 // Returns why a script is refused, as "LINE: REASON".
 fn refusal(text: Str) -> Text {
   _ = parse(text) catch e { return "{e.line_number else 0}: {e.reason}" }
@@ -79,6 +81,18 @@ test "only a live story can be corrected or taken down" {
   expect refusal("chain a\n{change}") == "2: {reason}"
   expect refusal("chain a\n0 publish s Old\n1 takedown s\n{change}") == "4: {reason}"
   expect refusal("chain a\n0 publish s Old\n1 takedown s\n1 publish s Back\n{change}") == "accepted"
+}
+
+// A story's text may contain #, so the lines that end with one are left out.
+test "a comment at the end of a line is never taken as part of it" (draft: Draft, remark: Text) {
+  plan = draft.plan()
+  lines = plan.script.lines()
+  for at, line in lines {
+    if line.contains(" publish ") or line.contains(" correct ") { continue }
+
+    commented = "{lines[..=at].join("\n")} #{remark}"
+    expect refusal(commented).starts_with("{at + 1}: ")
+  }
 }
 
 test "any line is either read or refused" (line: Text) {
