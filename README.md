@@ -17,7 +17,7 @@ The first example's answers are:
 With no file, it reads standard input. It exits with 1 for a mistake in the script, 2 for a wrong option or a file that it can't read, and 3 if it can't write the report.
 
 ## Scripts
-Times are in milliseconds, and can't go backward. Numbers are whole, from 0 to 1,000,000,000. Stories and nodes have one-word names. A line that starts with `#` is a comment.
+Times are in milliseconds, and can't go backward. Numbers are whole, from 0 to 1,000,000,000. Stories and nodes have one-word names, and a node's can't start with `#`. A line that starts with `#` is a comment. Nothing else is, so a story's text may contain `#`.
 
 | Line | Meaning |
 |-|-|

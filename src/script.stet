@@ -80,6 +80,12 @@ fn Parser.set_chain(edit self, names: Str) {
   if names.is_empty() { fail expected("`chain NODE...`") }
 
   for name in names.words() {
+    if name.starts_with("#") {
+      fail Problem {
+        reason: "a node's name can't start with #, and a comment needs a line of its own",
+      }
+    }
+
     if @positions.has(name) { fail Problem { reason: "two nodes are called {name}" } }
     @positions[name] = @positions.size
   }
