@@ -27,3 +27,11 @@ expect_line '1000200040 s a v200000 -'
   printf 'latency 1000000000\n1000000000 publish s Text\n'
 } | "$PROGRAM" > out
 expect_line 's v1 1000000000 100000000000000 199999000000000 "Text"'
+
+# A long story takes no longer to serve than a headline, so this needs well under a second.
+{
+  printf 'chain a b c d e\n0 publish s '
+  seq 200000 | tr '\n' ' '
+  printf '\n100 crowd s 5000000 over 10000\n'
+} | timeout 20 "$PROGRAM" > out
+expect_line 'The tail served 1,000,000 of 5,000,000 reads, and answered 0 questions\.'
