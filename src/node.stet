@@ -87,6 +87,9 @@ pub fn Node.start_read(self, read: ReadId) -> Action {
     else => false
   }
 
+  // Serving a story doesn't copy its text.
+  claim never allocates
+
   if @pending.is_empty() {
     :answer(Answer { read, version: @committed, named: none })
   } else {

@@ -1,3 +1,4 @@
+import tasks
 import ./drawn { Draft, Plan, busy_draft }
 import ./model { Model }
 
@@ -109,6 +110,22 @@ test "versions pile up behind delayed acks, and are discarded when those arrive"
   expect at_head.map(held => (held.time, held.committed, held.pending))
     == [(119, 0, [1, 2, 3]), (130, 2, [3]), (140, 3, [])]
   expect simulation.loads.map(load => load.most_versions) == [4, 1]
+}
+
+// The cases are a long chain, listed readers, and crowds whose answers are direct, named by the
+// tail and newer than named. The limits leave plenty of room, unless the 5 MB are copied each time.
+test "a story's length doesn't add to the cost of each hop or read" {
+  (length, lines) = each(
+    (200, ""),
+    (2, "50 read s at n0\n".repeat(200)),
+    (2, "50 crowd s 100000 over 0"),
+    (2, "15 crowd s 100000 over 0"),
+    (3, "0 delay replies to n0 by 50\n0 crowd s 100000 over 0"),
+  )
+  names = List.filled_by(length, node => "n{node}").join(" ")
+  plan = script.parse("chain {names}\n0 publish s {"word ".repeat(1_000_000)}\n{lines}")
+  limits = tasks.Limits { cpu: :total(5s), memory: 128 << 20 }
+  expect tasks.isolated(limits, f: () => run(plan, 1).stories[0].edits.size) == 1
 }
 
 test "by the clock, no answer is stale, early or altered" (draft: Draft, seed: Int) {
