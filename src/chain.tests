@@ -21,7 +21,7 @@ type Audit {
 
 fn Audit.step(edit self, step: Step) {
   match step {
-    :correct => @submit(:text("text {@written.size}"))
+    :correct => @submit(:text(Frozen.of("text {@written.size}")))
     :take_down => @submit(:taken_down)
     :read(choice) => @read(Int(choice) % @chain.nodes.size)
     :deliver(choice) => {

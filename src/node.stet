@@ -12,7 +12,8 @@ pub type VersionNumber = Size
 pub type ReadId = Size
 
 // A takedown is a version like any other, so that it can't be undone by an older edit.
-pub type Content = unpublished | text(Text) | taken_down
+// Every node, message and answer that has a version shares one copy of its text.
+pub type Content = unpublished | text(Frozen<Text>) | taken_down
 
 pub data Version { number: VersionNumber, content: Content }
 

@@ -1,4 +1,6 @@
-fn version(number: VersionNumber) -> Version { Version { number, content: :text("text {number}") } }
+fn version(number: VersionNumber) -> Version {
+  Version { number, content: :text(Frozen.of("text {number}")) }
+}
 
 fn sent(to: Position, take message: Message) -> Action { :send(Envelope { to, message }) }
 
@@ -20,7 +22,7 @@ fn busy_node() -> Node {
 
 test "the head numbers edits, and passes them on" {
   var head = Node(0, 2)
-  expect head.submit(:text("text 1")) == sent(1, :update(version(1)))
+  expect head.submit(:text(Frozen.of("text 1"))) == sent(1, :update(version(1)))
   expect head.submit(:taken_down) == sent(1, :update(Version { number: 2, content: :taken_down }))
   expect head.held() == [0, 1, 2]
   expect head.receive(:ack(1)) == :acknowledge(1)
@@ -36,7 +38,7 @@ test "the tail commits at once, and names its version when asked" {
 
 test "a node on its own is both head and tail" {
   var node = Node(0, 0)
-  expect node.submit(:text("text 1")) == :acknowledge(1)
+  expect node.submit(:text(Frozen.of("text 1"))) == :acknowledge(1)
   expect node.start_read(7) == answered(1, none)
 }
 

@@ -114,7 +114,7 @@ fn Parser.parse_command(edit self, text: Str) -> Command {
       if body.is_empty() { fail expected("`TIME {verb} STORY TEXT`") }
       if verb == "correct" { @check_live(story) }
       @live_stories.add(story)
-      :submit(story, :text(body))
+      :submit(story, :text(Frozen.of(body)))
     }
     "takedown" => {
       [story] = rest.words().list() else fail expected("`TIME takedown STORY`")

@@ -22,8 +22,8 @@ test "reads each kind of line" {
     """)
   expect script.nodes == ["paris", "oslo"] and script.latency == Latency { least: 7, most: 9 }
   expect script.events == [
-    Event { time: 0, command: :submit("quake", :text("Story #1,  as typed")) },
-    Event { time: 5, command: :submit("quake", :text("Mended")) },
+    Event { time: 0, command: :submit("quake", :text(Frozen.of("Story #1,  as typed"))) },
+    Event { time: 5, command: :submit("quake", :text(Frozen.of("Mended"))) },
     Event { time: 5, command: :read("quake", 1) },
     Event { time: 9, command: :submit("quake", :taken_down) },
     Event { time: 9, command: :delay(:acks, 0, 300) },

@@ -33,7 +33,8 @@ test "a node only asks the tail between an update and its ack" {
 test "a pending edit of one story doesn't slow the reads of another" {
   simulation = play("chain a b\n0 publish x X\n50 publish y Y\n51 read x at a\n51 read y at a")
   expect simulation.timings() == [(51, 51, 1, none), (51, 71, 1, 1)]
-  expect simulation.answers.map(given => given.answer.version.content) == [:text("X"), :text("Y")]
+  expect simulation.answers.map(given => given.answer.version.content)
+    == [:text(Frozen.of("X")), :text(Frozen.of("Y"))]
 }
 
 test "a chain of one node commits at once" {
@@ -197,7 +198,7 @@ fn Simulation.newest_known(self, read: Read) -> VersionNumber {
 fn as_written(plan: Plan, story: drawn.Story, number: VersionNumber) -> Content {
   if number == 0 { return :unpublished }
 
-  if plan.written[story][number - 1] is some(text) { :text(text) } else { :taken_down }
+  if plan.written[story][number - 1] is some(text) { :text(Frozen.of(text)) } else { :taken_down }
 }
 
 type CommitTimes = Map<(drawn.Story, Int), Time>
