@@ -129,6 +129,13 @@ test "a story's length doesn't add to the cost of each hop or read" {
   expect tasks.isolated(limits, f: () => run(plan, 1).stories[0].edits.size) == 1
 }
 
+test "a show takes no time over stories that were only read" {
+  reads = List.filled_by(20_000, story => "0 read s{story} at a\n").join("")
+  plan = script.parse("chain a\n{reads}{"0 show\n".repeat(20_000)}")
+  limits = tasks.Limits { cpu: :total(1s) }
+  expect tasks.isolated(limits, f: () => run(plan, 1).holdings.size) == 0
+}
+
 test "by the clock, no answer is stale, early or altered" (draft: Draft, seed: Int) {
   audit(draft.plan(), seed)
 }
