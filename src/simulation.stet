@@ -77,6 +77,7 @@ pub type Simulation {
   pub readonly loads: List<Load>,
   links: Links,
   story_ids: Map<Text, StoryId> = Map(),
+  edited: List<StoryId> = [],  // leaves out the stories that were only read
   agenda: Heap<Appointment> = Heap(),
   scheduled: Size = 0,
   reads_started: Size = 0,
@@ -160,6 +161,7 @@ fn Simulation.submit(edit self, id: StoryId, content: Content) {
   claim if (old self).forgets_nothing() { @forgets_nothing() }
 
   edit story = @stories[id]
+  if story.edits.is_empty() { @edited.push(id) }
   story.edits.push(Edit { version: Version { number: story.edits.size + 1, content }, sent: @now })
   @follow(id, 0, story.chain.submit(content))
 }
@@ -225,8 +227,8 @@ fn Simulation.follow(edit self, id: StoryId, position: Position, take outcome: O
 }
 
 fn Simulation.note_holdings(edit self) {
-  for story in @stories {
-    if story.edits.is_empty() { continue }
+  for id in @edited.sorted() {
+    story = @stories[id]
     for node in story.chain.nodes {
       @holdings.push(Holding {
         time: @now,
