@@ -109,7 +109,9 @@ pub fn Chain.start_read(edit self, position: Position) -> Outcome {
   // A node with nothing pending answers at once, and what it serves is the tail's version.
   claim (result is :answered(_)) == @nodes[position].pending.is_empty()
   claim if result is :answered(answer) {
-    answer.read == old @next_read and answer.version.number == tail_version(@nodes)
+    answer.read == old @next_read
+      and answer.version.number == tail_version(@nodes)
+      and answer.named is none
   }
 
   @history = proof_only(@history.with_read(@next_read, tail_version(@nodes)))
@@ -136,6 +138,7 @@ pub fn Chain.deliver(edit self, id: MessageId) -> Outcome {
       and envelope.message is :reply(read, named) {
     result is :answered(answer)
       and answer.read == read
+      and answer.named == named
       and answer.version.number == max(named, (old @nodes)[envelope.to].committed.number)
   }
 

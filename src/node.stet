@@ -83,7 +83,7 @@ pub fn Node.start_read(self, read: ReadId) -> Action {
   // With nothing pending, the node answers by itself. Otherwise it asks the tail.
   claim (result is :answer(_)) == @pending.is_empty()
   claim match result {
-    :answer(answer) => answer.read == read and answer.version == @committed
+    :answer(answer) => answer == Answer { read, version: @committed, named: none }
     :send(envelope) => envelope.to == @tail and envelope.message == :question(read, @position)
     else => false
   }
@@ -127,8 +127,7 @@ pub fn Node.receive(edit self, take message: Message) -> Action {
   // with a newer committed one if it has been discarded.
   claim if old message is :reply(read, named) {
     result is :answer(answer)
-      and answer.read == read
-      and answer.version == @committed
+      and answer == Answer { read, version: @committed, named }
       and (if (old self).is_pending(named) { answer.version.number == named })
       and (if named <= old @committed.number { answer.version == old @committed })
   }
