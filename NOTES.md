@@ -2,8 +2,11 @@
 
 ## Open questions about the spec
 - **May a node treat the tail's reply as an acknowledgment?** The spec doesn't say. Here it does: the node commits the version that the tail names, and then serves its committed version. So a delayed acknowledgment costs the tail a few questions, and not one for each read.
-- **Do links keep messages in order?** The spec doesn't say, so the nodes don't rely on it. Each edit carries the whole story, and a node drops an edit that a later one has overtaken. That edit is never committed or served.
+- **Do links keep messages in order?** The spec doesn't say, so the nodes don't rely on it. Each edit carries the whole story, and a node drops an edit that a later one has overtaken. That edit is never committed or served, and its editor is never told. This goes for a takedown too, if the story is published again before the takedown reaches the tail. The alternative is links that keep order, where every edit is committed.
 - **Can nodes fail, or messages be lost?** The spec only speaks of delays, so every message arrives once, and the chain never changes.
+- **Should a line that can have no effect be refused?** Here it's accepted without a word. No ack or reply ever goes to the tail, no update to the head, and no question to any node but the tail, so `delay acks to TAIL` changes nothing. To slow the tail's acks, name the node before it.
+- **Should look-alike characters in a script be refused?** Here they aren't. Names are compared byte for byte, so the two ways to write `é` make two stories. A no-break space doesn't end a word. A CR with no LF doesn't end a line, so a takedown after one becomes part of the text or comment before it.
+- **Should a run's size be limited?** Here it isn't. Each reader who is waiting for the tail takes about 170 bytes, so a billion who arrive at once can use up the memory. Each story takes about 80 bytes on every node, even if it was only read.
 
 ## Rules that must always hold
 1. Once any reader has seen a correction or a takedown, no read that starts later gets the earlier text.
@@ -20,7 +23,8 @@
 - A story that the tail has never committed is served as `v0`, `(not published)`. If it has no edits at all, it isn't listed among the retained versions.
 - An edit that was overtaken is reported as `never` committed and `never` acknowledged.
 - A takedown is kept as a version with no text.
-- The report prints a control character, such as a tab in a story's text, as U+FFFD, so that it can't break a table or command the terminal.
+- The report prints a control character, such as a tab in a story's text, as U+FFFD, so that it can't break a table or command the terminal. The same goes for a line separator, and for a direction override, embedding or isolate. It leaves out the invisible left-to-right and right-to-left marks.
+- Each crowd's first reader goes to the head, so many small crowds load the nodes near the head the most.
 - A chain may have one node, which is both head and tail.
 - After the script's last line, the run goes on until every crowd has read and every message has arrived.
 - A script with a mistake in it isn't played at all, and only the first mistake is reported.

@@ -39,6 +39,7 @@ These hold for a story on a chain of any length, whatever order its messages arr
 - A reader only gets a version that the tail has committed, exactly as its editor wrote it.
 - A node with nothing pending answers at once, with the tail's current version. It only asks the tail while it holds a pending one.
 - When the tail's reply arrives, the node answers with the version that it names, unless the node has already committed a newer one. Then it answers with that.
+- An answer says truly whether the node asked the tail, and which version the tail named.
 - No read is answered twice.
 
 Every message that's sent does arrive in this program, and for that case these are proved too:
@@ -46,13 +47,14 @@ Every message that's sent does arrive in this program, and for that case these a
 - When they've all arrived, every read has had exactly one answer, and every node holds the story's last edit and nothing else.
 - A run only ends in that state, whatever the script and the seed. No message is left in flight, no reader is left waiting, and each node holds the last of the edits that the run recorded.
 
-The proofs stop at the nodes' answers and the state in which a run ends. They don't say that the run played the script's lines, or that the report shows what happened. They cover calls that return, so they don't rule out a panic, or show that a whole run ends.
+The proofs stop at the nodes' answers and the state in which a run ends. They don't say that the run played the script's lines, or that the report shows what happened. They cover calls that return, so they don't rule out a panic or running out of memory, or show that a whole run ends.
 
 ## What's only tested
 - Reading scripts, the simulated clock and delays, sending each read and edit to the right story and node, the times, the counts, and the printed report. On drawn scripts with every kind of line, the whole report has to equal that of a plain model, which shares only the random number generator with the program.
 - That the answers which the run records, for single readers and for crowds, are committed, not stale, and as the script wrote them. They're judged by the model's commit times. A crowd doesn't record when each read ended, so there the test allows for the longest round trip to the tail.
 - That each edit is either acknowledged once, or overtaken and never committed. This is tried on generated runs, and on every ordering of some small ones.
 - The messages for mistakes, the exit codes, and that large scripts finish.
+- That a story's length doesn't add to the cost of each read, and that no kind of line slows down with the lines before it.
 
 ## What's checked at run time
 Indexes and arithmetic that aren't proved safe, that a message is in flight when it's delivered, and that an answer belongs to a read that's still open. If one of these failed, the program would stop without a report.

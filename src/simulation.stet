@@ -166,7 +166,7 @@ fn Simulation.submit(edit self, id: StoryId, content: Content) {
   @follow(id, 0, story.chain.submit(content))
 }
 
-// Only a crowd's next reader is on the agenda, so its size takes no memory.
+// Only a crowd's next reader is on the agenda, so readers only take memory while they wait.
 fn Simulation.schedule_reader(edit self, id: CrowdId) {
   if @crowds[id].1.next_arrival() is some(time) { @schedule(time, :admit_reader(id)) }
 }
