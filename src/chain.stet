@@ -2,7 +2,9 @@
 //
 // The caller chooses which message arrives next, so nothing here depends on timing.
 import ./history { History }
-import ./node { Action, Answer, Content, Envelope, Node, Position, ReadId, VersionNumber }
+import ./node {
+  Action, Answer, Content, Envelope, Node, Position, ReadId, VersionNumber, can_receive, kind_of,
+}
 
 pub type MessageId = Size
 
@@ -43,6 +45,9 @@ pub type Chain {
   // `answers_each_read_once` and `converges`, below.
   claim @history.never_goes_back()
   claim @history.shows_only_commits()
+  claim every _, envelope in @network.in_flight {
+    can_receive(envelope.to, @nodes.size - 1, kind_of(envelope.message))
+  }
 
   // The rest say why.
   claim @nodes.size > 0 and @history.commits.has(0)
@@ -270,7 +275,7 @@ spec fn is_truthful(envelope: Envelope, nodes: [Node], history: History) -> Bool
       and every position in 0..envelope.to { nodes[position].covers(version.number) }
     :ack(number) => history.commits.has(number)
     :question(read, asker) =>
-      envelope.to == nodes.size - 1 and asker < nodes.size and read < history.floors.size
+      envelope.to == nodes.size - 1 and asker < envelope.to and read < history.floors.size
     :reply(read, named) => history.commits.has(named) and history.is_fresh(read, named)
   }
 }

@@ -181,6 +181,15 @@ fn Node.pass_ack(self, number: VersionNumber) -> Action {
 
 // The terms that the claims above use.
 
+// Whether a node can be sent this kind of message. The chain proves that it's sent no other.
+pub spec fn can_receive(position: Int, tail: Int, kind: MessageKind) -> Bool {
+  match kind {
+    :updates => 0 < position <= tail
+    :acks | :replies => 0 <= position < tail
+    :questions => 0 < position == tail
+  }
+}
+
 pub spec fn Node.holds(self, version: Version) -> Bool {
   version == @committed or @pending.items().has(version)
 }

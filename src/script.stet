@@ -1,5 +1,5 @@
 // Reads the script that drives a simulation. README.md describes the format.
-import ./node { Content, MessageKind, Position }
+import ./node { Content, MessageKind, Position, can_receive }
 
 // This limit keeps the simulated clock from overflowing.
 const max_number = 1_000_000_000
@@ -37,8 +37,14 @@ type Parser {
   events: List<Event> = [],
   live_stories: Set<Text> = Set(),  // published, and not taken down since
 }
+  claim every event in @events { can_apply(event.command, @positions.size) }
+  claim if @positions.is_empty() { @events.is_empty() }
 
 pub fn parse(text: Str) -> Script {
+  claim if succeeds {
+    every event in result.events { can_apply(event.command, result.nodes.size) }
+  }
+
   var parser = Parser {}
   for index, line in text.lines() {
     parser.add_line(line.trim()) catch problem {
@@ -166,3 +172,10 @@ fn cut_word(text: Str) -> (Str, Str) {
 }
 
 fn expected(what: Str) -> Problem { Problem { reason: "expected {what}" } }
+
+// The terms that the claims above use.
+
+// A delay has to name a kind of message that its node can receive, on a chain of this length.
+spec fn can_apply(command: Command, length: Int) -> Bool {
+  if command is :delay(kind, to, _) { can_receive(to, length - 1, kind) } else { true }
+}

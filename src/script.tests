@@ -1,3 +1,4 @@
+import ./chain { Chain }
 import ./drawn { Draft }
 
 // Returns why a script is refused, as "LINE: REASON".
@@ -81,6 +82,37 @@ test "only a live story can be corrected or taken down" {
   expect refusal("chain a\n{change}") == "2: {reason}"
   expect refusal("chain a\n0 publish s Old\n1 takedown s\n{change}") == "4: {reason}"
   expect refusal("chain a\n0 publish s Old\n1 takedown s\n1 publish s Back\n{change}") == "accepted"
+}
+
+// Returns each kind of message that a node gets, when there's one edit, and a read at each node
+// that holds it as pending.
+fn traffic(length: Size) -> Set<(MessageKind, Position)> {
+  var chain = Chain(length), seen = Set<(MessageKind, Position)>()
+  _ = chain.submit(:taken_down)
+  while chain.network.in_flight.keys().min() is some(id) {
+    envelope = chain.network.in_flight[id]
+    seen.add((node.kind_of(envelope.message), envelope.to))
+    if envelope.message is :update(_) { _ = chain.start_read(envelope.to - 1) }
+    _ = chain.deliver(id)
+  }
+
+  seen
+}
+
+test "a delay is accepted just if its node can get that kind of message" {
+  length = each(1..=6)
+  (kind, to, extra) = (each(MessageKind.all), each(0..length), each(0, 5000))
+  names = List.filled_by(length, at => "n{at}").join(" ")
+  verdict = refusal("chain {names}\n0 delay {kind.name} to n{to} by {extra}")
+  if traffic(length).has((kind, to)) {
+    expect verdict == "accepted"
+  } else {
+    expect verdict.starts_with("2: ")
+    if length > 1 {
+      expect verdict.contains(if kind == :updates { "head" } else { "tail" })
+      if kind == :acks { expect verdict.ends_with(" n{length - 2}") }
+    }
+  }
 }
 
 // A story's text may contain #, so the lines that end with one are left out.
