@@ -31,6 +31,8 @@ Times are in milliseconds, and can't go backward. Numbers are whole, from 0 to 1
 | `TIME delay KIND to NODE by MS` | From now on, `acks`, `updates`, `questions` or `replies` that are sent to that node take this much longer. `by 0` ends the delay. |
 | `TIME show` | Lists the versions that each node holds now. They're always listed at the end. |
 
+A delay that can't apply is a mistake, even with `by 0`. No `acks` or `replies` go to the tail, no `updates` go to the head, `questions` go only to the tail, and a chain of one node sends nothing. To slow the tail's acknowledgments, delay `acks` to the node before it. Any other delay is accepted, even if the run happens to send no such message.
+
 In the load table, a node's `reads` are its `direct` ones plus those for which it `asked tail`. `questions` counts the version numbers that it gave out, `messages` all that it received from other nodes, and `most versions` the most that it held of one story at once.
 
 ## What's proved
@@ -47,12 +49,15 @@ Every message that's sent does arrive in this program, and for that case these a
 - When they've all arrived, every read has had exactly one answer, and every node holds the story's last edit and nothing else.
 - A run only ends in that state, whatever the script and the seed. No message is left in flight, no reader is left waiting, and each node holds the last of the edits that the run recorded.
 
-The proofs stop at the nodes' answers and the state in which a run ends. They don't say that the run played the script's lines, or that the report shows what happened. They cover calls that return, so they don't rule out a panic or running out of memory, or show that a whole run ends.
+It's also proved that no accepted script has one of the delays that can't apply, and that no node is ever sent such a message.
+
+Otherwise, the proofs stop at the nodes' answers and the state in which a run ends. They don't say that the run played the script's lines, or that the report shows what happened. They cover calls that return, so they don't rule out a panic or running out of memory, or show that a whole run ends.
 
 ## What's only tested
 - Reading scripts, the simulated clock and delays, sending each read and edit to the right story and node, the times, the counts, and the printed report. On drawn scripts with every kind of line, the whole report has to equal that of a plain model, which shares only the random number generator with the program.
 - That the answers which the run records, for single readers and for crowds, are committed, not stale, and as the script wrote them. They're judged by the model's commit times. A crowd doesn't record when each read ended, so there the test allows for the longest round trip to the tail.
 - That each edit is either acknowledged once, or overtaken and never committed. This is tried on generated runs, and on every ordering of some small ones.
+- That every other delay is accepted, and that its node really can get that kind of message. This is tried for each kind and node, on chains of up to six.
 - The messages for mistakes, the exit codes, and that large scripts finish.
 - That a story's length doesn't add to the cost of each read, and that no kind of line slows down with the lines before it.
 

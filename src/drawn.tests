@@ -41,12 +41,22 @@ pub fn Draft.plan(self) -> Plan {
     plan.add(time, match line {
       :take_down(story) if not plan.is_live(story) => :write(story)
       :read(story, node) => :read(story, node % @length)
-      :delay(kind, node, extra) => :delay(kind, node % @length, extra)
+      :delay(_, _, _) if @length == 1 => :show  // One node has no messages to delay.
+      :delay(kind, node, extra) => :delay(kind, recipient(kind, node, @length), extra)
       else => line
     })
   }
 
   plan
+}
+
+// Picks one of the nodes that get this kind of message.
+fn recipient(kind: Kind, choice: Small, length: Length) -> Small {
+  match kind {
+    :updates => 1 + choice % (length - 1)
+    :acks | :replies => choice % (length - 1)
+    :questions => length - 1
+  }
 }
 
 fn Plan.is_live(self, story: Story) -> Bool {

@@ -141,7 +141,9 @@ fn Parser.parse_command(edit self, text: Str) -> Command {
       [word, "to", name, "by", extra] =
         rest.words().list() else fail expected("`TIME delay KIND to NODE by MS`")
       kind = MessageKind.from_name(word) else fail expected("updates, acks, questions or replies")
-      :delay(kind, @position_of(name), parse_number(extra))
+      (to, ms) = (@position_of(name), parse_number(extra))
+      @check_receives(to, kind)
+      :delay(kind, to, ms)
     }
     "show" => if rest.is_empty() { :show } else { fail expected("`TIME show`") }
     else => fail expected("publish, correct, takedown, read, crowd, delay or show after the time")
@@ -155,6 +157,27 @@ fn Parser.check_live(self, story: Str) {
     fail Problem { reason: "{story} isn't published, or has been taken down" }
   }
 }
+
+// Without this, a delay of messages that are never sent would seem to cost nothing.
+fn Parser.check_receives(self, to: Position, kind: MessageKind) {
+  require to < @positions.size
+  claim succeeds == can_receive(to, @positions.size - 1, kind)
+
+  tail = @positions.size - 1
+  reason: Text = match kind {
+    _ if tail == 0 => "a chain of one node sends no messages, so there's nothing to delay"
+    :updates if to == 0 => "no updates go to the head, which gets its edits from the editors"
+    :acks if to == tail =>
+      "no acks go to the tail. To slow the ones that it sends, delay acks to {@name_at(tail - 1)}"
+    :questions if to != tail => "questions only go to the tail, which is {@name_at(tail)}"
+    :replies if to == tail => "no replies go to the tail, which never has to ask"
+    else => return
+  }
+
+  fail Problem { reason }
+}
+
+fn Parser.name_at(self, position: Position) -> Text { @positions.keys()[position] }
 
 fn Parser.position_of(self, name: Str) -> Position {
   @positions.get(name) else fail Problem { reason: "the chain has no node called {name}" }
