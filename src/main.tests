@@ -208,3 +208,42 @@ test "each kind of message can be delayed on its way to a node that gets it" wit
     expect run_command("", input: input) == CommandResult { stdout: expected }
   })
 }
+
+test "a takedown after a lone carriage return is played" with scenarios {
+  input = "# drill\rchain london oslo\r\n0 publish quake Quake kills 40\r50 takedown quake\n100 read quake at london\r"
+  expected = """
+    Edits
+    story  version  sent  committed  acknowledged  text
+    quake  v1          0         10            20  "Quake kills 40"
+    quake  v2         50         60            70  (taken down)
+
+    Answers
+    start  end  node    story  version  how     text
+      100  100  london  quake  v2       direct  (taken down)
+
+    Retained versions
+    time  story  node    committed  pending
+     100  quake  london  v2         -
+     100  quake  oslo    v2         -
+
+    Load
+    node    reads  direct  asked tail  questions  messages  most versions
+    london      1       1           0          0         2              2
+    oslo        0       0           0          0         2              1
+
+    The tail served 0 of 1 read, and answered 0 questions.
+
+    """
+  with_tool(() => {
+    expect run_command("", input: input.trim_prefix("# drill\r"))
+      == CommandResult { stdout: expected }
+    expect run_command("", input: input) == CommandResult { stdout: expected }
+  })
+}
+
+test "a lone carriage return counts in a mistake's line number" with scenarios {
+  with_tool(() => {
+    expect run_command("", input: "chain solo\r\n\r# one node\r0 delay questions to solo by 20\n")
+      == refused(1, "line 4: a chain of one node sends no messages, so there's nothing to delay")
+  })
+}
