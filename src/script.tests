@@ -127,6 +127,56 @@ test "a comment at the end of a line is never taken as part of it" (draft: Draft
   }
 }
 
+table LineEnd | text: Str {
+  lf          | "\n"
+  crlf        | "\r\n"
+  cr          | "\r"
+}
+
+// Joins the lines, taking the ends in turn.
+fn join_lines(lines: [Text], ends: [LineEnd]) -> Text {
+  var text = ""
+  for at, line in lines {
+    end = ends[at % ends.size]
+
+    // Without the space, a CR and an empty line's LF would make one CRLF.
+    if line.is_empty() and end == :lf and text.ends_with("\r") { text.add(" ") }
+    text.add("{line}{end.text}")
+  }
+
+  text
+}
+
+type LineEnds = List<LineEnd> where it.size > 0
+
+test "a script means the same however its lines end" (draft: Draft, mixed: LineEnds) {
+  ends: List<LineEnd> = each([:lf], [:crlf], [:cr], mixed)
+  plain = draft.plan().script
+  var lines = List<Text>()
+  for at, line in plain.lines() {
+    lines.push(line)
+    if at % 2 == 0 { lines.push("# A comment") }
+    if at % 3 == 0 { lines.push("") }
+  }
+
+  text = join_lines(lines, ends)
+  expect parse(text) == parse(plain) and parse(text.trim_end()) == parse(plain)
+  for at in 0..=lines.size {
+    expect refusal(join_lines(lines[..at] + ["chain"] + lines[at..], ends))
+      .starts_with("{at + 1}: ")
+  }
+}
+
+test "nothing but LF and CR ends a line" (drawn_char: Char) {
+  c = each(drawn_char, '\u{b}', '\u{c}', '\u{1c}', '\u{1e}', '\u{85}', '\u{2028}', '\u{2029}')
+  if c is '\n' | '\r' { return }
+
+  text = "chain a\n# Comment{c}0 show\n0 publish s Text{c}5 takedown s"
+  expect parse(text).events
+    == [Event { time: 0, command: :submit("s", :text(Frozen.of("Text{c}5 takedown s"))) }]
+  expect refusal("{text}\n9 show s") == "4: expected `TIME show`"
+}
+
 test "any line is either read or refused" (line: Text) {
   _ = refusal("chain a b\n{each("", "0 ", "0 publish ", "latency ")}{line}")
 }
