@@ -4,7 +4,7 @@
 - **May a node treat the tail's reply as an acknowledgment?** The spec doesn't say. Here it does: the node commits the version that the tail names, and then serves its committed version. So a delayed acknowledgment costs the tail a few questions, and not one for each read.
 - **Do links keep messages in order?** The spec doesn't say, so the nodes don't rely on it. Each edit carries the whole story, and a node drops an edit that a later one has overtaken. That edit is never committed or served, and its editor is never told. This goes for a takedown too, if the story is published again before the takedown reaches the tail. The alternative is links that keep order, where every edit is committed.
 - **Can nodes fail, or messages be lost?** The spec only speaks of delays, so every message arrives once, and the chain never changes.
-- **Should look-alike characters in a script be refused?** Here they aren't. Names are compared byte for byte, so the two ways to write `é` make two stories. A no-break space doesn't end a word. A CR with no LF doesn't end a line, so a takedown after one becomes part of the text or comment before it.
+- **Should look-alike characters in a script be refused?** Here they aren't. Names are compared byte for byte, so the two ways to write `é` make two stories. A no-break space doesn't end a word.
 - **Should a run's size be limited?** Here it isn't. Each reader who is waiting for the tail takes about 170 bytes, so a billion who arrive at once can use up the memory. Each story takes about 80 bytes on every node, even if it was only read.
 
 ## Rules that must always hold
@@ -15,6 +15,7 @@
 5. A node that has asked the tail answers with the version that the tail named. If it has already discarded that one, it answers with a newer committed one.
 6. When the messages have all arrived, every read has one answer, and every node holds the last edit of each story and nothing else.
 7. Every delay that's accepted names a kind of message that its node can receive, and every such delay is accepted.
+8. A script gives the same report, or the same mistake at the same line, whether its lines end in LF, CRLF or CR.
 
 ## Other rules
 - Within one millisecond, messages and a crowd's readers go in the order in which they were scheduled. The script's lines for that time follow, from top to bottom. If a line starts something that takes no time, such as a crowd's first read or a message at latency 0, that's done before the next line.

@@ -45,10 +45,14 @@ pub fn parse(text: Str) -> Script {
     every event in result.events { can_apply(event.command, result.nodes.size) }
   }
 
-  var parser = Parser {}
-  for index, line in text.lines() {
-    parser.add_line(line.trim()) catch problem {
-      fail Invalid { line_number: index + 1, reason: problem.reason }
+  var parser = Parser {}, line_number = 0
+  for part in text.lines() {
+    // `lines` splits at LF and CRLF, so any CR that's left is a lone one.
+    for line in part.split('\r') {
+      line_number += 1
+      parser.add_line(line.trim()) catch problem {
+        fail Invalid { line_number, reason: problem.reason }
+      }
     }
   }
 
