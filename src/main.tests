@@ -247,3 +247,15 @@ test "a lone carriage return counts in a mistake's line number" with scenarios {
       == refused(1, "line 4: a chain of one node sends no messages, so there's nothing to delay")
   })
 }
+
+test "a no-break space doesn't join two words into a name" with scenarios {
+  with_tool(() => {
+    pasted = "chain london oslo\n0 publish quake\u{a0}Quake kills 40\n100 read quake at london\n"
+    expect run_command("", input: pasted)
+      == refused(1, "line 2: a name can't contain a space, but `quake\u{a0}Quake` has U+00A0")
+    expect run_command(
+      "",
+      input: "chain london\u{3000}oslo paris\n0 publish quake Quake kills 40\n",
+    ) == refused(1, "line 1: a name can't contain a space, but `london\u{3000}oslo` has U+3000")
+  })
+}
