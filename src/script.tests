@@ -177,6 +177,92 @@ test "nothing but LF and CR ends a line" (drawn_char: Char) {
   expect refusal("{text}\n9 show s") == "4: expected `TIME show`"
 }
 
+// Unicode's White_Space characters, but for those that separate words or end a line.
+const odd_spaces = [
+  "000B", "0085", "00A0", "1680", "2000", "2001", "2002", "2003", "2004", "2005", "2006", "2007",
+  "2008", "2009", "200A", "2028", "2029", "202F", "205F", "3000",
+]
+
+fn char_of(code: Str) -> Char {
+  number = code.parse_digits(16) else panic("the code is hexadecimal")
+  Char.of(u32(number)) else panic("the code is a character's")
+}
+
+// Each line has a % in place of one of its names, and is valid if that name is `ab`.
+const named_lines = [
+  "chain % z",
+  "chain y % z",
+  "chain y %",
+  "0 publish % Text",
+  "0 correct % Text",
+  "0 takedown %",
+  "0 read % at ab",
+  "0 read ab at %",
+  "0 crowd % 5 over 9",
+  "0 delay acks to % by 5",
+]
+
+test "a name with a space in it is refused, on every kind of line" {
+  (line, code) = (each(named_lines), each(odd_spaces))
+  before = if line.starts_with("chain") { "\n\n" } else { "chain ab z\n0 publish ab Text\n" }
+  expect refusal(before + line.replace("%", "ab")) == "accepted"
+
+  // The last of these also joins the name to the next word, which leaves the line a word short.
+  space = char_of(code)
+  for (place, name) in [
+    ("%", "{space}ab"),
+    ("%", "a{space}b"),
+    ("%", "ab{space}"),
+    ("%", "{space}"),
+    ("% ", "ab{space}"),
+  ] {
+    verdict = refusal(before + "{line} ".replace(place, name))
+    expect verdict.starts_with("3: ") and verdict.contains("space") and verdict.contains("U+{code}")
+  }
+}
+
+test "a space in place of any blank is refused, unless it's in a story's text" (
+  draft: Draft,
+  pick: Size,
+) {
+  space = char_of(odd_spaces[pick % odd_spaces.size])
+  lines = draft.plan().script.lines()
+  for at, line in lines {
+    words = line.words().list()
+    for gap in 1..words.size {
+      joined = "{words[..gap].join(" ")}{space}{words[gap..].join(" ")}"
+      verdict = refusal("{lines[..at].map(earlier => "{earlier}\n").join("")}{joined}")
+      if words[1] is "publish" | "correct" and gap > 3 {
+        expect verdict == "accepted"
+      } else {
+        expect verdict.starts_with("{at + 1}: ")
+      }
+    }
+  }
+}
+
+test "a story's text and a comment may have any space" {
+  space = char_of(each(odd_spaces))
+  body = each("{space}", "{space}Two{space}words{space}")
+  expect parse("#{space}\nchain a\n# A{space}comment\n0 publish s {body}").events
+    == [Event { time: 0, command: :submit("s", :text(Frozen.of(body))) }]
+}
+
+test "spaces, tabs and form feeds separate words" {
+  text = "chain a b\n0 publish s Text\n0 read s at a\n0 crowd s 5 over 9\n0 delay acks to a by 5"
+  expect parse(text.replace(" ", each("\t", "\u{c}", " \t "))) == parse(text)
+}
+
+test "a name may have any character that isn't a space" (drawn_char: Char) {
+  c = each(drawn_char, 'é', '\u{1f}', '\u{180e}', '\u{200b}', '\u{2060}', '\u{feff}')
+  if c is ' ' | '\t' | '\u{c}' | '\n' | '\r' or odd_spaces.any(code => char_of(code) == c) {
+    return
+  }
+
+  script = parse("chain a{c}b\n0 read s{c}t at a{c}b")
+  expect script.nodes == ["a{c}b"] and script.events[0].command == :read("s{c}t", 0)
+}
+
 test "any line is either read or refused" (line: Text) {
   _ = refusal("chain a b\n{each("", "0 ", "0 publish ", "latency ")}{line}")
 }
