@@ -4,7 +4,7 @@
 - **May a node treat the tail's reply as an acknowledgment?** The spec doesn't say. Here it does: the node commits the version that the tail names, and then serves its committed version. So a delayed acknowledgment costs the tail a few questions, and not one for each read.
 - **Do links keep messages in order?** The spec doesn't say, so the nodes don't rely on it. Each edit carries the whole story, and a node drops an edit that a later one has overtaken. That edit is never committed or served, and its editor is never told. This goes for a takedown too, if the story is published again before the takedown reaches the tail. The alternative is links that keep order, where every edit is committed.
 - **Can nodes fail, or messages be lost?** The spec only speaks of delays, so every message arrives once, and the chain never changes.
-- **Should look-alike characters in a script be refused?** Here they aren't. Names are compared byte for byte, so the two ways to write `é` make two stories. A no-break space doesn't end a word.
+- **Should look-alike characters in a script be refused?** Here they aren't. Names are compared byte for byte, so the two ways to write `é` make two stories.
 - **Should a run's size be limited?** Here it isn't. Each reader who is waiting for the tail takes about 170 bytes, so a billion who arrive at once can use up the memory. Each story takes about 80 bytes on every node, even if it was only read.
 
 ## Rules that must always hold

@@ -17,7 +17,9 @@ The first example's answers are:
 With no file, it reads standard input. It exits with 1 for a mistake in the script, 2 for a wrong option or a file that it can't read, and 3 if it can't write the report.
 
 ## Scripts
-Times are in milliseconds, and can't go backward. Numbers are whole, from 0 to 1,000,000,000. Stories and nodes have one-word names, and a node's can't start with `#`. A line that starts with `#` is a comment. Nothing else is, so a story's text may contain `#`. A line ends with LF, CRLF or a lone CR, and with nothing else. A script may mix the three.
+Times are in milliseconds, and can't go backward. Numbers are whole, from 0 to 1,000,000,000. A line that starts with `#` is a comment. Nothing else is, so a story's text may contain `#`. A line ends with LF, CRLF or a lone CR, and with nothing else. A script may mix the three.
+
+Spaces, tabs and form feeds separate words. Stories and nodes have one-word names, and a node's can't start with `#`. A name that contains any other of Unicode's White_Space characters, such as a no-break space, is a mistake. A story's text and a comment may contain them.
 
 | Line | Meaning |
 |-|-|
@@ -59,6 +61,7 @@ Otherwise, the proofs stop at the nodes' answers and the state in which a run en
 - That each edit is either acknowledged once, or overtaken and never committed. This is tried on generated runs, and on every ordering of some small ones.
 - That every other delay is accepted, and that its node really can get that kind of message. This is tried for each kind and node, on chains of up to six.
 - That a script means the same, and a mistake has the same line number, however the lines end.
+- That a name with a space in it is refused. This is tried for each such character, in each name on each kind of line.
 - The messages for mistakes, the exit codes, and that large scripts finish.
 - That a story's length doesn't add to the cost of each read, and that no kind of line slows down with the lines before it.
 

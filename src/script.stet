@@ -90,6 +90,7 @@ fn Parser.set_chain(edit self, names: Str) {
   if names.is_empty() { fail expected("`chain NODE...`") }
 
   for name in names.words() {
+    check_name(name)
     if name.starts_with("#") {
       fail Problem {
         reason: "a node's name can't start with #, and a comment needs a line of its own",
@@ -121,29 +122,31 @@ fn Parser.parse_command(edit self, text: Str) -> Command {
   match verb {
     "publish" | "correct" => {
       (story, body) = cut_word(rest)
+      check_name(story)
       if body.is_empty() { fail expected("`TIME {verb} STORY TEXT`") }
       if verb == "correct" { @check_live(story) }
       @live_stories.add(story)
       :submit(story, :text(Frozen.of(body)))
     }
     "takedown" => {
-      [story] = rest.words().list() else fail expected("`TIME takedown STORY`")
+      [story] = split_words(rest, names_at: [0]) else fail expected("`TIME takedown STORY`")
       @check_live(story)
       _ = @live_stories.swap_remove(story)
       :submit(story, :taken_down)
     }
     "read" => {
-      [story, "at", name] = rest.words().list() else fail expected("`TIME read STORY at NODE`")
+      [story, "at", name] =
+        split_words(rest, names_at: [0, 2]) else fail expected("`TIME read STORY at NODE`")
       :read(story, @position_of(name))
     }
     "crowd" => {
       [story, readers, "over", span] =
-        rest.words().list() else fail expected("`TIME crowd STORY READERS over MS`")
+        split_words(rest, names_at: [0]) else fail expected("`TIME crowd STORY READERS over MS`")
       :crowd(story, parse_number(readers), parse_number(span))
     }
     "delay" => {
       [word, "to", name, "by", extra] =
-        rest.words().list() else fail expected("`TIME delay KIND to NODE by MS`")
+        split_words(rest, names_at: [2]) else fail expected("`TIME delay KIND to NODE by MS`")
       kind = MessageKind.from_name(word) else fail expected("updates, acks, questions or replies")
       (to, ms) = (@position_of(name), parse_number(extra))
       @check_receives(to, kind)
@@ -190,6 +193,27 @@ fn Parser.position_of(self, name: Str) -> Position {
 fn parse_number(text: Str) -> Number {
   if text.parse_digits(10) is some(n) and Number.of(n) is some(number) { return number }
   fail expected("a whole number from 0 to {max_number}, but found `{text}`")
+}
+
+// Only some spaces separate words. Without this, the others would join two words into one name.
+fn check_name(name: Str) {
+  for c in name.chars {
+    if c.is_space() {
+      code = Int(c).hex(4).upper_ascii()
+      fail Problem { reason: "a name can't contain a space, but `{name}` has U+{code}" }
+    }
+  }
+}
+
+// Checks the names before the caller counts the words, since a space in one may be why there are
+// too few.
+fn split_words(text: Str, names_at: [Int]) -> List<Str> {
+  words = text.words().list()
+  for at in names_at {
+    if words.get(at) is some(name) { check_name(name) }
+  }
+
+  words
 }
 
 // Returns the first word of a trimmed text, and what follows it.
