@@ -1,11 +1,7 @@
 # Notes
 
 ## Open questions about the spec
-- **May a node treat the tail's reply as an acknowledgment?** The spec doesn't say. Here it does: the node commits the version that the tail names, and then serves its committed version. So a delayed acknowledgment costs the tail a few questions, and not one for each read.
-- **Do links keep messages in order?** The spec doesn't say, so the nodes don't rely on it. Each edit carries the whole story, and a node drops an edit that a later one has overtaken. That edit is never committed or served, and its editor is never told. This goes for a takedown too, if the story is published again before the takedown reaches the tail. The alternative is links that keep order, where every edit is committed.
-- **Can nodes fail, or messages be lost?** The spec only speaks of delays, so every message arrives once, and the chain never changes.
-- **Should look-alike characters in a script be refused?** Here they aren't. Names are compared byte for byte, so the two ways to write `é` make two stories.
-- **Should a run's size be limited?** Here it isn't. Each reader who is waiting for the tail takes about 170 bytes, so a billion who arrive at once can use up the memory. Each story takes about 80 bytes on every node, even if it was only read.
+None.
 
 ## Rules that must always hold
 1. Once any reader has seen a correction or a takedown, no read that starts later gets the earlier text.
@@ -18,11 +14,13 @@
 8. A script gives the same report, or the same mistake at the same line, whether its lines end in LF, CRLF or CR.
 
 ## Other rules
+- The tail's reply counts as an acknowledgment for the node that gets it. The node commits the version that the tail names, so a delayed acknowledgment costs the tail a few questions, and not one for each read.
+- Links needn't keep order. A node drops an edit that a later one has overtaken, even a takedown. That edit is never served, and is reported as `never` committed and `never` acknowledged.
+- No message is lost, and no node fails. Every message arrives once, and the chain never changes.
 - Within one millisecond, messages and a crowd's readers go in the order in which they were scheduled. The script's lines for that time follow, from top to bottom. If a line starts something that takes no time, such as a crowd's first read or a message at latency 0, that's done before the next line.
 - Only messages between nodes take time. Readers and editors reach a node at once, and a busy node doesn't slow down.
 - A delay applies to messages that are sent while it's in force, and replaces any earlier delay of that kind to that node.
 - A story that the tail has never committed is served as `v0`, `(not published)`. If it has no edits at all, it isn't listed among the retained versions.
-- An edit that was overtaken is reported as `never` committed and `never` acknowledged.
 - A takedown is kept as a version with no text.
 - The report prints a control character, such as a tab in a story's text, as U+FFFD, so that it can't break a table or command the terminal. The same goes for a line separator, and for a direction override, embedding or isolate. It leaves out the invisible left-to-right and right-to-left marks.
 - Each crowd's first reader goes to the head, so many small crowds load the nodes near the head the most.

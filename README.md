@@ -19,7 +19,7 @@ With no file, it reads standard input. It exits with 1 for a mistake in the scri
 ## Scripts
 Times are in milliseconds, and can't go backward. Numbers are whole, from 0 to 1,000,000,000. A line that starts with `#` is a comment. Nothing else is, so a story's text may contain `#`. A line ends with LF, CRLF or a lone CR, and with nothing else. A script may mix the three.
 
-Spaces, tabs and form feeds separate words. Stories and nodes have one-word names, and a node's can't start with `#`. A name that contains any other of Unicode's White_Space characters, such as a no-break space, is a mistake. A story's text and a comment may contain them.
+Spaces, tabs and form feeds separate words. Stories and nodes have one-word names, and a node's can't start with `#`. A name that contains any other of Unicode's White_Space characters, such as a no-break space, is a mistake. A story's text and a comment may contain them. Names are compared byte for byte, so the two ways to write `é`, as U+00E9 or as `e` and U+0301, make different names.
 
 | Line | Meaning |
 |-|-|
@@ -36,6 +36,11 @@ Spaces, tabs and form feeds separate words. Stories and nodes have one-word name
 A delay that can't apply is a mistake, even with `by 0`. No `acks` or `replies` go to the tail, no `updates` go to the head, `questions` go only to the tail, and a chain of one node sends nothing. To slow the tail's acknowledgments, delay `acks` to the node before it. Any other delay is accepted, even if the run happens to send no such message.
 
 In the load table, a node's `reads` are its `direct` ones plus those for which it `asked tail`. `questions` counts the version numbers that it gave out, `messages` all that it received from other nodes, and `most versions` the most that it held of one story at once.
+
+## Memory
+A run's size has no limit, so a large enough script can use up the memory. Roughly:
+- A reader takes 180 bytes while waiting for the tail, so ten million at once take 1.8 GB. A crowd's other readers take none.
+- A story takes 1 KB, plus 75 bytes for each node, even if it's only read. With one edit, it takes about 500 bytes for each node, counting its rows in the report. So on 1,000 nodes, 10,000 stories that are only read take 0.7 GB, and 1,000 published ones take 0.5 GB.
 
 ## What's proved
 These hold for a story on a chain of any length, whatever order its messages arrive in, and even if some never do:

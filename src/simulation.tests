@@ -88,6 +88,30 @@ test "an edit that's overtaken is never committed or served" {
   expect simulation.stories[0].edits.map(change => change.committed) == [none, 40]
 }
 
+test "a takedown that's overtaken is never committed" {
+  simulation = play("""
+    chain a b
+    0   publish s First
+    50  delay updates to b by 100
+    50  takedown s
+    60  delay updates to b by 0
+    60  publish s Back
+    """)
+  expect simulation.stories[0].edits.map(change => (change.committed, change.acknowledged))
+    == [(10, 20), (none, none), (70, 80)]
+}
+
+test "the two ways to write é make different names" {
+  simulation = play("""
+    chain \u{e9} e\u{301}
+    0  publish caf\u{e9} Text
+    50 read caf\u{e9} at \u{e9}
+    50 read cafe\u{301} at e\u{301}
+    """)
+  expect simulation.answers.map(given => (given.read.position, given.answer.version.number))
+    == [(0, 1), (1, 0)]
+}
+
 test "travel times cover the latency's range, and stay in it" {
   var times = Set<Time?>()
   for seed in 0..50 {
