@@ -64,7 +64,7 @@ Otherwise, the proofs stop at the nodes' answers and the state in which a run en
 - Reading scripts, the simulated clock and delays, sending each read and edit to the right story and node, the times, the counts, and the printed report. On drawn scripts with every kind of line, the whole report has to equal that of a plain model, which shares only the random number generator with the program.
 - That the answers which the run records, for single readers and for crowds, are committed, not stale, and as the script wrote them. They're judged by the model's commit times. A crowd doesn't record when each read ended, so there the test allows for the longest round trip to the tail.
 - That each edit is either acknowledged once, or overtaken and never committed. This is tried on generated runs, and on every ordering of some small ones.
-- That every other delay is accepted, and that its node really can get that kind of message. This is tried for each kind and node, on chains of up to six.
+- That a delay is accepted whenever its node can get that kind of message, and that a run can really send it one. This is tried for each kind and node, on chains of up to six.
 - That a script means the same, and a mistake has the same line number, however the lines end.
 - That a name with a space in it is refused. This is tried for each such character, in each name on each kind of line.
 - The messages for mistakes, the exit codes, and that large scripts finish.
