@@ -14,6 +14,8 @@ The first example's answers are:
       126  146  paris   quake  v2       tail named v2             "Quake injures 40"
       501  621  london  quake  v3       tail named v2, discarded  (taken down)
 
+`--tail-only` plays the same script with every reader, single or in a crowd, going straight to the tail. The report shows the tail as their node.
+
 With no file, it reads standard input. It exits with 1 for a mistake in the script, 2 for a wrong option or a file that it can't read, and 3 if it can't write the report.
 
 ## Scripts

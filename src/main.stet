@@ -1,4 +1,4 @@
-// anylink [--seed N] [SCRIPT]
+// anylink [--seed N] [--tail-only] [SCRIPT]
 //
 // Plays a script of edits and reads on a simulated replication chain, and prints a report.
 import cli
@@ -12,6 +12,7 @@ import ./simulation
 data Options {
   file: cli.File?,  // the script to play, or else standard input
   seed: Int = 1,    // picks the travel times, if the latency is a range
+  tail_only: Bool,  // sends every reader straight to the tail
 }
 
 Options is cli.Cli { file as "SCRIPT" }
@@ -32,7 +33,7 @@ fn main() -> u8 {
     return report_error(1, "{place}{e.reason}")
   }
 
-  output = report.render(simulation.run(plan, options.seed))
+  output = report.render(simulation.run(plan, options.seed, options.tail_only))
   io.with_stdout(print => print(output)) catch e {
     return report_error(3, "the output is incomplete: {e}")
   }

@@ -259,3 +259,49 @@ test "a no-break space doesn't join two words into a name" with scenarios {
     ) == refused(1, "line 1: a name can't contain a space, but `london\u{3000}oslo` has U+3000")
   })
 }
+
+test "--tail-only sends single readers and crowds to the tail" with scenarios {
+  input = """
+    chain london oslo
+    0 publish quake Quake kills 40
+    5 read quake at london
+    9 crowd quake 3 over 3
+    """
+  expected = """
+    Edits
+    story  version  sent  committed  acknowledged  text
+    quake  v1          0         10            20  "Quake kills 40"
+
+    Answers
+    start  end  node  story  version  how     text
+        5    5  oslo  quake  v0       direct  (not published)
+
+    Crowds
+    crowd  story  version  reads  asked tail  started  text
+        9  quake  v0           1           0  9..9     (not published)
+        9  quake  v1           2           0  10..11   "Quake kills 40"
+
+    Retained versions
+    time  story  node    committed  pending
+      20  quake  london  v1         -
+      20  quake  oslo    v1         -
+
+    Load
+    node    reads  direct  asked tail  questions  messages  most versions
+    london      0       0           0          0         1              2
+    oslo        4       4           0          0         1              1
+
+    The tail served 4 of 4 reads, and answered 0 questions.
+
+    """
+  with_tool(() => {
+    expect run_command("--tail-only", input: input) == CommandResult { stdout: expected }
+  })
+}
+
+test "--tail-only doesn't excuse a read at a node that isn't there" with scenarios {
+  with_tool(() => {
+    expect run_command("--tail-only", input: "chain a\n0 read s at b")
+      == refused(1, "line 2: the chain has no node called b")
+  })
+}

@@ -28,6 +28,7 @@ type Row = List<Text>
 
 pub type Model {
   plan: Plan,
+  tail_only: Bool,
   rng: random.Rng,
   now: Int = 0,
   due: List<(Int, Due)> = [],  // in the order in which they were scheduled
@@ -43,8 +44,8 @@ pub type Model {
   shown: List<Row> = [],
 }
 
-pub fn Model.new(plan: Plan, seed: Int) -> Model {
-  var model = Model { plan, rng: random.new(seed) }
+pub fn Model.new(plan: Plan, seed: Int, tail_only: Bool = false) -> Model {
+  var model = Model { plan, tail_only, rng: random.new(seed) }
   for place, (time, line) in plan.lines {
     while model.due.any(((at, _)) => at <= time) { model.take_next() }
     model.now = time
@@ -152,7 +153,8 @@ fn Model.learn(edit self, story: Story, node: Int, number: Int) {
   @held[(story, node)] = @versions(story, node).filter(held => held >= number)
 }
 
-fn Model.visit(edit self, story: Story, node: Int, crowd: Int?) {
+fn Model.visit(edit self, story: Story, wanted: Int, crowd: Int?) {
+  node = if @tail_only { @tail() } else { wanted }
   read = @visits.size
   @visits.push(Visit { story, node, crowd, start: @now })
   if @versions(story, node).size == 1 {

@@ -3,15 +3,15 @@ import ./drawn { Draft, busy_draft }
 import ./model { Model }
 import ./script
 
-fn checked_report(draft: Draft, seed: Int) -> Text {
+fn checked_report(draft: Draft, seed: Int, tail_only: Bool = false) -> Text {
   plan = draft.plan()
-  printed = render(simulation.run(script.parse(plan.script), seed))
-  expect printed == Model(plan, seed).report()
+  printed = render(simulation.run(script.parse(plan.script), seed, tail_only))
+  expect printed == Model(plan, seed, tail_only).report()
   printed
 }
 
 test "the report agrees with the model's" (draft: Draft, seed: Int) {
-  _ = checked_report(draft, seed)
+  _ = checked_report(draft, seed, tail_only: each(false, true))
 }
 
 test "the report agrees with the model's on long, busy scripts, which reach the rare cases" {

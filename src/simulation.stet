@@ -75,6 +75,7 @@ pub type Simulation {
   pub readonly crowds: List<(StoryId, Crowd)> = [],
   pub readonly holdings: List<Holding> = [],
   pub readonly loads: List<Load>,
+  tail_only: Bool,  // whether every reader goes to the tail
   links: Links,
   story_ids: Map<Text, StoryId> = Map(),
   edited: List<StoryId> = [],  // leaves out the stories that were only read
@@ -84,13 +85,13 @@ pub type Simulation {
 }
 
 // Runs the whole script, and goes on until every message has arrived.
-pub fn run(script: Script, seed: Int) -> Simulation {
+pub fn run(script: Script, seed: Int, tail_only: Bool = false) -> Simulation {
   claim every story in result.stories { story.chain.network.in_flight.is_empty() }
   claim every story in result.stories { story.open_reads.is_empty() and story.has_converged() }
 
   links = Links { latency: script.latency, rng: random.new(seed) }
   loads = List.filled(script.nodes.size, Load {})
-  var simulation = Simulation { names: script.nodes, loads, links }
+  var simulation = Simulation { names: script.nodes, loads, tail_only, links }
   for event in script.events {
     simulation.run_until(event.time)
     simulation.now = event.time
@@ -179,9 +180,10 @@ fn Simulation.admit_reader(edit self, id: CrowdId) {
   @schedule_reader(id)
 }
 
-fn Simulation.start_read(edit self, id: StoryId, position: Position, crowd: CrowdId?) {
+fn Simulation.start_read(edit self, id: StoryId, chosen: Position, crowd: CrowdId?) {
   claim if (old self).forgets_nothing() { @forgets_nothing() }
 
+  position = if @tail_only { @names.size - 1 } else { chosen }
   edit story = @stories[id]
   read = Read { story: id, position, started: @now, order: @reads_started, crowd }
   story.open_reads[story.chain.next_read] = read
