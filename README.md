@@ -33,10 +33,22 @@ Spaces, tabs and form feeds separate words. Stories and nodes have one-word name
 | `TIME read STORY at NODE` | One reader, whose answer is listed. |
 | `TIME crowd STORY READERS over MS` | Many readers, who arrive at an even pace and take the nodes in turn. Their answers are counted by version. |
 | `TIME delay KIND to NODE by MS` | From now on, `acks`, `updates`, `questions` or `replies` that are sent to that node take this much longer. `by 0` ends the delay. |
+| `TIME cost KIND MICROSECONDS` or `TIME cost KIND MICROSECONDS at NODE` | How long a node works on each of the `reads`, or the tail on each of the `questions`, that arrive from now on. Without `at`, it sets every node that gets that work. It replaces any earlier cost of that kind there. Costs start at 0. |
 | `TIME show` | Lists the versions that each node holds now. They're always listed at the end. |
 
 A delay that can't apply is a mistake, even with `by 0`. No `acks` or `replies` go to the tail, no `updates` go to the head, `questions` go only to the tail, and a chain of one node sends nothing. To slow the tail's acknowledgments, delay `acks` to the node before it. Any other delay is accepted, even if the run happens to send no such message.
 
+A cost for `questions` at any node but the tail is a mistake, even if it's 0. On a chain of one node, any cost for `questions` is.
+
+## Busy nodes
+Each node has one queue, for the reads and questions of all stories, in order of arrival.
+- A job arrives at the start of its millisecond. It begins then, or at the microsecond when the job before it finishes, if that's later. A job that costs 0 still waits its turn.
+- It's handled in the millisecond in which it finishes, rounded down. Four reads of 250 that reach an idle node at 7 are handled at 7, 7, 7 and 8.
+- If that's the millisecond of its arrival, and no earlier job there is still unhandled, it's handled at once. Otherwise it waits.
+- Only when it's handled does the node look at the story, and answer, ask the tail, or name a version. A read still starts when its reader arrives.
+- Edits, updates, acks and replies cost nothing and never wait, so a takedown isn't stuck behind readers.
+
+## The report
 In the load table, a node's `reads` are its `direct` ones plus those for which it `asked tail`. `questions` counts the version numbers that it gave out, `messages` all that it received from other nodes, and `most versions` the most that it held of one story at once.
 
 ## Memory

@@ -10,6 +10,7 @@ pub type Small = Int where 0 <= it <= 4
 pub type Gap = Int where 0 <= it <= 40
 pub type Readers = Int where 0 <= it <= 20
 pub type Extra = Int where 0 <= it <= 200
+pub type Cost = Int where 0 <= it <= 20_000
 
 pub type Line =
   | write(Story)
@@ -17,6 +18,8 @@ pub type Line =
   | read(Story, node: Small)
   | crowd(Story, Readers, span: Gap)
   | delay(Kind, node: Small, Extra)
+  | read_cost(Cost, node: Small?)
+  | question_cost(Cost, names_tail: Bool)
   | show
 
 // Any draft makes a valid plan. Each line comes with the time since the one before.
@@ -43,6 +46,8 @@ pub fn Draft.plan(self) -> Plan {
       :read(story, node) => :read(story, node % @length)
       :delay(_, _, _) if @length == 1 => :show  // One node has no messages to delay.
       :delay(kind, node, extra) => :delay(kind, recipient(kind, node, @length), extra)
+      :read_cost(cost, some(node)) => :read_cost(cost, node % @length)
+      :question_cost(cost, _) if @length == 1 => :read_cost(cost, none)  // Nor any questions.
       else => line
     })
   }
@@ -71,6 +76,10 @@ fn Plan.add(edit self, time: Int, line: Line) {
     :read(story, node) => "read {story.name} at n{node}"
     :crowd(story, readers, span) => "crowd {story.name} {readers} over {span}"
     :delay(kind, node, extra) => "delay {kind.name} to n{node} by {extra}"
+    :read_cost(cost, none) => "cost reads {cost}"
+    :read_cost(cost, some(node)) => "cost reads {cost} at n{node}"
+    :question_cost(cost, false) => "cost questions {cost}"
+    :question_cost(cost, true) => "cost questions {cost} at n{@length - 1}"
     :show => "show"
   }
 
@@ -98,4 +107,22 @@ pub fn busy_draft(seed: Int) -> Draft {
   }
 
   Draft { length: rng.between(2, 5), least: rng.below(3) * 5, jitter: rng.below(3) * 15, lines }
+}
+
+// The same, with costs that keep changing. Round ones make jobs end just as other things happen.
+pub fn costly_draft(seed: Int) -> Draft {
+  draft = busy_draft(seed)
+  var rng = random.new(seed), lines = List<(Gap, Line)>()
+  for line in draft.lines {
+    lines.push(line)
+    cost = [0, 1, 250, 333, 999, 1000, 2500, 5000, 20_000][rng.below(9)]
+    match rng.below(20) {
+      0 => lines.push((0, :read_cost(cost, none)))
+      1 => lines.push((0, :read_cost(cost, rng.below(5))))
+      2 => lines.push((0, :question_cost(cost, rng.below(2) == 0)))
+      else => {}
+    }
+  }
+
+  Draft { ..draft, lines }
 }

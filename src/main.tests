@@ -305,3 +305,14 @@ test "--tail-only doesn't excuse a read at a node that isn't there" with scenari
       == refused(1, "line 2: the chain has no node called b")
   })
 }
+
+test "a cost for questions that never come is refused, with or without --tail-only" with scenarios {
+  options = each("", "--tail-only")
+  with_tool(() => {
+    off_tail = "chain london paris oslo\n0 cost questions 5\n0 cost questions 0 at paris\n"
+    expect run_command(options, input: off_tail)
+      == refused(1, "line 3: questions only go to the tail, which is oslo")
+    expect run_command(options, input: "chain oslo\n0 cost reads 5\n0 cost questions 5\n")
+      == refused(1, "line 3: a chain of one node has no questions, since the tail never has to ask")
+  })
+}

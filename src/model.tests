@@ -10,7 +10,18 @@ import ./drawn { Kind, Line, Plan, Story }
 data Letter { story: Story, kind: Kind, to: Int, number: Int = 0, read: Int = 0 }
 
 // A crowd goes by its place among the plan's lines.
-type Due = letter(Letter) | reader(crowd: Int, index: Int)
+type Due = letter(Letter) | reader(crowd: Int, index: Int) | job(Int)
+
+// A read, or else the question about it. `end` is in microseconds.
+data Job {
+  node: Int,
+  read: Int,
+  is_question: Bool,
+  arrival: Int,
+  cost: Int,
+  end: Int,
+  is_handled: Bool = false,
+}
 
 data Write { story: Story, number: Int, sent: Int }
 
@@ -33,6 +44,9 @@ pub type Model {
   now: Int = 0,
   due: List<(Int, Due)> = [],  // in the order in which they were scheduled
   delays: List<(Kind, Int, Int)> = [],
+  read_costs: Map<Int, Int> = Map(),
+  question_cost: Int = 0,
+  jobs: List<Job> = [],
   held: Map<(Story, Int), List<Int>> = Map(),  // the committed version, then the pending ones
   most_held: Map<Int, Int> = Map(),
   stories: List<Story> = [],  // in the order in which the script first names them
@@ -74,6 +88,10 @@ fn Model.obey(edit self, place: Int, line: Line) {
       if readers > 0 { @due.push((@now, :reader(place, 0))) }
     }
     :delay(kind, node, extra) => @delays.push((kind, node, extra))
+    :read_cost(cost, at) => for node in 0..@plan.length {
+      if at is none or at == node { @read_costs[node] = cost }
+    }
+    :question_cost(cost, _) => @question_cost = cost
     :show => @show()
   }
 }
@@ -84,6 +102,7 @@ fn Model.take_next(edit self) {
   @now = soonest
   match @due.remove(first).1 {
     :letter(letter) => @arrive(letter)
+    :job(job) => @handle(job)
     :reader(place, index) => {
       (start, :crowd(story, readers, span)) = @plan.lines[place] else panic("it's a crowd's line")
       @visit(story, index % @plan.length, place)
@@ -101,6 +120,37 @@ fn Model.post(edit self, letter: Letter) {
   @due.push((@now + @rng.between(@plan.least, @plan.most) + extra, :letter(letter)))
 }
 
+// The queues.
+
+fn Model.line_up(edit self, node: Int, read: Int, is_question: Bool, cost: Int) {
+  earlier = @jobs.filter(job => job.node == node)
+  end = max(@now * 1000, earlier.map(job => job.end).max() else 0) + cost
+  @jobs.push(Job { node, read, is_question, arrival: @now, cost, end })
+  if end / 1000 == @now and earlier.all(job => job.is_handled) {
+    @handle(@jobs.size - 1)
+  } else {
+    @due.push((end / 1000, :job(@jobs.size - 1)))
+  }
+}
+
+fn Model.handle(edit self, job: Int) {
+  @jobs[job].is_handled = true
+  read = @jobs[job].read
+  Visit { story, node, .. } = @visits[read]
+  if @jobs[job].is_question {
+    named = @versions(story, @tail())[0]
+    @post(Letter { story, kind: :replies, to: node, number: named, read })
+  } else if @versions(story, node).size == 1 {
+    @answer(read, none)
+  } else {
+    @post(Letter { story, kind: :questions, to: @tail(), read })
+  }
+}
+
+pub fn Model.longest_wait(self) -> Int {
+  @jobs.map(job => job.end / 1000 - job.arrival).max() else 0
+}
+
 // The nodes' rules.
 
 fn Model.tail(self) -> Int { @plan.length - 1 }
@@ -116,10 +166,7 @@ fn Model.arrive(edit self, letter: Letter) {
       @learn(story, to, number)
       @ack(story, to, number)
     }
-    :questions => {
-      named = @versions(story, @tail())[0]
-      @post(Letter { story, kind: :replies, to: @visits[read].node, number: named, read })
-    }
+    :questions => @line_up(to, read, true, @question_cost)
     :replies => {
       @learn(story, to, number)
       @answer(read, number)
@@ -157,11 +204,7 @@ fn Model.visit(edit self, story: Story, wanted: Int, crowd: Int?) {
   node = if @tail_only { @tail() } else { wanted }
   read = @visits.size
   @visits.push(Visit { story, node, crowd, start: @now })
-  if @versions(story, node).size == 1 {
-    @answer(read, none)
-  } else {
-    @post(Letter { story, kind: :questions, to: @tail(), read })
-  }
+  @line_up(node, read, false, @read_costs.get(node) else 0)
 }
 
 fn Model.answer(edit self, read: Int, named: Int?) {

@@ -35,6 +35,12 @@ pub type Queue<T> {
   claim @busy == @log.sum(stint => stint.cost)
   claim @free_at == if @log.last() is some(last) { last.end() } else { 0 }
 
+pub fn Queue.new<T>() -> Queue<T> {
+  claim result.waiting.is_empty()
+
+  Queue {}
+}
+
 // Takes in a job that arrives now. Returns true if the caller has to handle it at once, and
 // otherwise keeps it.
 pub fn Queue.admit(edit self, take job: T, now: Int, cost: Micros, order: Size) -> Bool {

@@ -1,5 +1,5 @@
 // These tests compare the whole report, from the script's text on, with the plain model's.
-import ./drawn { Draft, busy_draft }
+import ./drawn { Draft, busy_draft, costly_draft }
 import ./model { Model }
 import ./script
 
@@ -20,4 +20,9 @@ test "the report agrees with the model's on long, busy scripts, which reach the 
   for rare in ["never", "discarded", "(taken down)", "(not published)"] {
     expect printed.contains(rare)
   }
+}
+
+test "the report agrees with the model's on long scripts with costs, played both ways" {
+  seed = each(0..20)
+  _ = checked_report(costly_draft(seed), seed, tail_only: each(false, true))
 }

@@ -8,11 +8,15 @@ const default_latency = Latency { least: 10, most: 10 }
 
 pub type Number = Int where 0 <= it <= max_number
 
+// What a `cost` line is about. Only the tail gets questions, so they need no position.
+pub type Work = reads | reads_at(Position) | questions
+
 pub type Command =
   | submit(story: Text, content: Content)
   | read(story: Text, position: Position)
   | crowd(story: Text, readers: Number, span: Number)
   | delay(kind: MessageKind, to: Position, extra: Number)
+  | cost(work: Work, microseconds: Number)
   | show
 
 // Each message takes a random time in this range.
@@ -26,6 +30,8 @@ pub data Script {
   latency: Latency,
   events: List<Event>,  // in order of time
 }
+
+pub fn Script.has_costs(self) -> Bool { @events.any(event => event.command is :cost(_, _)) }
 
 pub data Invalid { line_number: Int?, reason: Text }
 
@@ -152,8 +158,32 @@ fn Parser.parse_command(edit self, text: Str) -> Command {
       @check_receives(to, kind)
       :delay(kind, to, ms)
     }
+    "cost" => match split_words(rest, names_at: [3]) {
+      [kind, cost] => :cost(@parse_work(kind, none), parse_number(cost))
+      [kind, cost, "at", name] => :cost(@parse_work(kind, @position_of(name)), parse_number(cost))
+      else => fail expected("`TIME cost reads|questions MICROSECONDS [at NODE]`")
+    }
     "show" => if rest.is_empty() { :show } else { fail expected("`TIME show`") }
-    else => fail expected("publish, correct, takedown, read, crowd, delay or show after the time")
+    else =>
+      fail expected("publish, correct, takedown, read, crowd, delay, cost or show after the time")
+  }
+}
+
+// A cost for questions that never come is refused, since it would seem to slow nothing down.
+fn Parser.parse_work(self, kind: Str, at: Position?) -> Work {
+  require not @positions.is_empty()
+
+  tail = @positions.size - 1
+  match kind {
+    "reads" => if at is some(position) { :reads_at(position) } else { :reads }
+    "questions" if tail == 0 => fail Problem {
+      reason: "a chain of one node has no questions, since the tail never has to ask",
+    }
+    "questions" => {
+      @check_receives(at else tail, :questions)
+      :questions
+    }
+    else => fail expected("reads or questions")
   }
 }
 

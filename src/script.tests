@@ -115,6 +115,47 @@ test "a delay is accepted just if its node can get that kind of message" {
   }
 }
 
+test "reads each form of a cost" {
+  script = parse("""
+    chain a b
+    0 cost reads 0
+    0 cost reads 1000000000 at b
+    0 cost questions 7
+    0 cost questions 8 at b
+    """)
+  expect script.events.map(event => event.command) == [
+    :cost(:reads, 0),
+    :cost(:reads_at(1), 1_000_000_000),
+    :cost(:questions, 7),
+    :cost(:questions, 8),
+  ]
+}
+
+test "a mistake in a cost is named" {
+  misshapen = each("", "reads", "reads 5 at", "reads 5 to a", "reads at a 5", "reads 5 at a b")
+  expect refusal("chain a b\n0 cost {misshapen}")
+    == "2: expected `TIME cost reads|questions MICROSECONDS [at NODE]`"
+  expect refusal("chain a b\n0 cost acks 5") == "2: expected reads or questions"
+  expect refusal("chain a b\n0 cost reads 5 at c") == "2: the chain has no node called c"
+  expect refusal("chain a b\n0 cost reads 1000000001")
+    == "2: expected a whole number from 0 to 1000000000, but found `1000000001`"
+}
+
+test "a cost for questions is accepted just if its node can get them" {
+  length = each(1..=6)
+  (at, cost) = (each(0..length), each(0, 5000))
+  start = "chain {List.filled_by(length, node => "n{node}").join(" ")}\n0 cost"
+  expect refusal("{start} reads {cost} at n{at}") == "accepted"
+  for (place, position) in [("", length - 1), ("at n{at}", at)] {
+    verdict = refusal("{start} questions {cost} {place}")
+    if traffic(length).has((:questions, position)) {
+      expect verdict == "accepted"
+    } else {
+      expect verdict.starts_with("2: ") and verdict.contains("tail")
+    }
+  }
+}
+
 // A story's text may contain #, so the lines that end with one are left out.
 test "a comment at the end of a line is never taken as part of it" (draft: Draft, remark: Text) {
   plan = draft.plan()
@@ -200,6 +241,7 @@ const named_lines = [
   "0 read ab at %",
   "0 crowd % 5 over 9",
   "0 delay acks to % by 5",
+  "0 cost reads 5 at %",
 ]
 
 test "a name with a space in it is refused, on every kind of line" {

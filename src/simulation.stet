@@ -1,12 +1,14 @@
 // Plays a script on a simulated clock, and records what happens. It only decides when each message
-// arrives. What the nodes do then is up to the chain.
+// arrives, and when a node gets to each job. What the nodes do then is up to the chain.
 import random
 import ./chain { Chain, MessageId, Outcome }
+import ./costs { Costs }
 import ./crowd { Crowd }
 import ./node {
   Answer, Content, Envelope, MessageKind, Position, ReadId, Version, VersionNumber, kind_of,
 }
-import ./script { Command, Latency, Script }
+import ./queue { Queue }
+import ./script { Command, Latency, Number, Script }
 
 // Milliseconds since the start.
 pub type Time = Int
@@ -52,7 +54,10 @@ pub type Story {
     change.version.number == at + 1 and @chain.written().get(at + 1) == change.version.content
   }
 
-type Task = deliver(StoryId, MessageId) | admit_reader(CrowdId)
+// A question stays in flight until the tail handles it, and the chain only hears of a read then.
+pub type Job = read(Read) | question(StoryId, MessageId)
+
+type Task = deliver(StoryId, MessageId) | admit_reader(CrowdId) | finish_job(Position)
 
 // Tasks that are due at the same time run in the order in which they were scheduled.
 type Appointment { time: Time, order: Size, task: Task }
@@ -75,6 +80,8 @@ pub type Simulation {
   pub readonly crowds: List<(StoryId, Crowd)> = [],
   pub readonly holdings: List<Holding> = [],
   pub readonly loads: List<Load>,
+  pub readonly queues: List<Queue<Job>>,  // one for each node, or none if the script has no costs
+  costs: Costs = Costs(),
   tail_only: Bool,  // whether every reader goes to the tail
   links: Links,
   story_ids: Map<Text, StoryId> = Map(),
@@ -84,14 +91,15 @@ pub type Simulation {
   reads_started: Size = 0,
 }
 
-// Runs the whole script, and goes on until every message has arrived.
+// Runs the whole script, and goes on until every message has arrived and every queue is empty.
 pub fn run(script: Script, seed: Int, tail_only: Bool = false) -> Simulation {
   claim every story in result.stories { story.chain.network.in_flight.is_empty() }
   claim every story in result.stories { story.open_reads.is_empty() and story.has_converged() }
 
   links = Links { latency: script.latency, rng: random.new(seed) }
   loads = List.filled(script.nodes.size, Load {})
-  var simulation = Simulation { names: script.nodes, loads, tail_only, links }
+  queues = List.filled(if script.has_costs() { script.nodes.size } else { 0 }, Queue<Job>())
+  var simulation = Simulation { names: script.nodes, loads, queues, tail_only, links }
   for event in script.events {
     simulation.run_until(event.time)
     simulation.now = event.time
@@ -114,8 +122,9 @@ fn Simulation.run_until(edit self, time: Time) {
     due = @agenda.pop(is_sooner) else panic("the agenda has a first item")
     @now = due.time
     match due.task {
-      :deliver(story, message) => @deliver(story, message)
+      :deliver(story, message) => @arrive(story, message)
       :admit_reader(crowd) => @admit_reader(crowd)
+      :finish_job(position) => @finish_job(position)
     }
   }
 }
@@ -142,6 +151,7 @@ fn Simulation.perform(edit self, command: Command) {
       @schedule_reader(@crowds.size - 1)
     }
     :delay(kind, to, extra) => @links.delays[(kind, to)] = extra
+    :cost(work, cost) => @costs.set(work, cost)
     :show => @note_holdings()
   }
 }
@@ -184,11 +194,58 @@ fn Simulation.start_read(edit self, id: StoryId, chosen: Position, crowd: CrowdI
   claim if (old self).forgets_nothing() { @forgets_nothing() }
 
   position = if @tail_only { @names.size - 1 } else { chosen }
-  edit story = @stories[id]
   read = Read { story: id, position, started: @now, order: @reads_started, crowd }
-  story.open_reads[story.chain.next_read] = read
   @reads_started += 1
-  @follow(id, position, story.chain.start_read(position))
+  if @queues.is_empty() {
+    @serve(read)
+  } else {
+    @enqueue(position, :read(read), @costs.of_read(position))
+  }
+}
+
+// Of all the messages, only a question can have to wait.
+fn Simulation.arrive(edit self, id: StoryId, message: MessageId) {
+  if not @queues.is_empty()
+      and @stories[id].chain.network.in_flight[message].message is :question(_, _) {
+    @enqueue(@names.size - 1, :question(id, message), @costs.question)
+  } else {
+    @deliver(id, message)
+  }
+}
+
+fn Simulation.enqueue(edit self, position: Position, job: Job, cost: Number) {
+  if @queues[position].admit(job, @now, cost, @scheduled) { return @handle(job) }
+
+  @scheduled += 1
+  if @queues[position].waiting.size == 1 { @schedule_first_job(position) }
+}
+
+// Only a queue's first job is on the agenda, where it takes the place that it got on arrival.
+fn Simulation.schedule_first_job(edit self, position: Position) {
+  first = @queues[position].waiting.first() else return
+  @agenda.push(
+    Appointment { time: first.due, order: first.order, task: :finish_job(position) },
+    is_sooner,
+  )
+}
+
+fn Simulation.finish_job(edit self, position: Position) {
+  job = @queues[position].take_first(@now)
+  @schedule_first_job(position)
+  @handle(job)
+}
+
+fn Simulation.handle(edit self, job: Job) {
+  match job {
+    :read(read) => @serve(read)
+    :question(id, message) => @deliver(id, message)
+  }
+}
+
+fn Simulation.serve(edit self, read: Read) {
+  edit story = @stories[read.story]
+  story.open_reads[story.chain.next_read] = read
+  @follow(read.story, read.position, story.chain.start_read(read.position))
 }
 
 fn Simulation.deliver(edit self, id: StoryId, message: MessageId) {

@@ -1,5 +1,5 @@
 import tasks
-import ./drawn { Draft, Plan, busy_draft }
+import ./drawn { Draft, Plan, busy_draft, costly_draft }
 import ./model { Model }
 
 fn play(text: Str, seed: Int = 1) -> Simulation { run(script.parse(text), seed) }
@@ -137,6 +137,40 @@ test "versions pile up behind delayed acks, and are discarded when those arrive"
   expect simulation.loads.map(load => load.most_versions) == [4, 1]
 }
 
+test "a waiting reader gets the text as it is when the node gets to it" {
+  simulation = play("""
+    chain a b
+    0   publish s Libel
+    100 cost reads 50000
+    100 read s at a
+    101 takedown s
+    """)
+  expect simulation.timings() == [(100, 150, 2, none)]
+  expect simulation.stories[0].edits[1].acknowledged == 121
+}
+
+test "a job keeps the cost that it arrived with, and a cost for all nodes replaces one node's" {
+  simulation = play("""
+    chain a b
+    0 cost reads 5000 at a
+    0 read s at a
+    0 read s at b
+    0 cost reads 2000
+    0 read s at a
+    0 read s at b
+    """)
+  expect simulation.timings()
+    == [(0, 0, 0, none), (0, 2, 0, none), (0, 5, 0, none), (0, 7, 0, none)]
+}
+
+// The update reaches the tail at 20, and so does the second read's turn.
+test "a waiting job counts as scheduled when it arrived, and not when it reached the front" {
+  (lines, version) =
+    each(("10 read s at b\n10 publish s Text", 0), ("10 publish s Text\n10 read s at b", 1))
+  simulation = play("chain a b\n0 cost reads 5000\n10 read s at b\n{lines}")
+  expect simulation.timings() == [(10, 15, 0, none), (10, 20, version, none)]
+}
+
 // The cases are a long chain, listed readers, and crowds whose answers are direct, named by the
 // tail and newer than named. The limits leave plenty of room, unless the 5 MB are copied each time.
 test "a story's length doesn't add to the cost of each hop or read" {
@@ -169,11 +203,17 @@ test "no answer to a long, busy script is stale, early or altered" {
   audit(busy_draft(seed).plan(), seed)
 }
 
+test "no answer is stale, early or altered by waiting in a queue" {
+  seed = each(0..20)
+  audit(costly_draft(seed).plan(), seed)
+}
+
 // The texts come from the plan and the commit times from the model, so the simulation isn't judged
 // by its own records.
 fn audit(plan: Plan, seed: Int) {
   simulation = play(plan.script, seed)
-  commits = Model(plan, seed).commit_times
+  expected = Model(plan, seed)
+  commits = expected.commit_times
   reads = plan.lines.sum(((_, line)) => match line {
     :read(_, _) => 1
     :crowd(_, readers, _) => readers
@@ -194,12 +234,14 @@ fn audit(plan: Plan, seed: Int) {
   }
 
   // A crowd doesn't record when its reads ended, but a question and its reply can't take longer.
+  // Without costs, there's no wait.
+  wait = expected.longest_wait()
   longest_delay = plan.lines.map(((_, line)) => if line is :delay(_, _, ms) { ms } else { 0 }).max()
-  round_trip = 2 * (plan.most + (longest_delay else 0))
+  round_trip = 2 * (plan.most + (longest_delay else 0)) + wait
   for (id, crowd) in simulation.crowds {
     story = simulation.drawn_story(id)
     for number, tally in crowd.tallies {
-      first_end = tally.first_start + if tally.asked > 0 { round_trip } else { 0 }
+      first_end = tally.first_start + wait + if tally.asked > 0 { round_trip } else { 0 }
       expect tally.content == as_written(plan, story, number)
       expect not is_replaced(commits, story, number, tally.last_start)
       expect is_committed(commits, story, number, first_end)
@@ -212,11 +254,11 @@ fn Simulation.drawn_story(self, id: StoryId) -> drawn.Story {
 }
 
 // Returns the newest version that a listed reader or an editor had been told of when this read
-// started. Within one millisecond, only a direct answer to an earlier read is known to come first.
+// started. A script's line follows every answer that's due in its millisecond.
 fn Simulation.newest_known(self, read: Read) -> VersionNumber {
   earlier =
     @answers.filter(given => given.read.story == read.story and given.read.order < read.order)
-  seen = earlier.filter(given => given.answer.named is none or given.ended < read.started)
+  seen = earlier.filter(given => given.ended <= read.started)
   told = @stories[read.story].edits.filter(
     change => change.acknowledged is some(at) and at < read.started
   )
