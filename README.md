@@ -51,6 +51,13 @@ Each node has one queue, for the reads and questions of all stories, in order of
 ## The report
 In the load table, a node's `reads` are its `direct` ones plus those for which it `asked tail`. `questions` counts the version numbers that it gave out, `messages` all that it received from other nodes, and `most versions` the most that it held of one story at once.
 
+If the script has any `cost` line, the table `Waits` follows, with a row for each node:
+- `busy` is the total cost of its jobs, in milliseconds, rounded down.
+- `longest queue` is the most jobs that were waiting there at once.
+- `median`, `99%` and `slowest` are the least times in which at least half, at least 99%, and all of its reads were answered. A read's time is its end minus its start, so it includes any trip to the tail. Crowds count, exactly. A node with no reads shows `-`.
+
+If there were reads, that report ends with the same three figures for all of them together.
+
 ## Memory
 A run's size has no limit, so a large enough script can use up the memory. Roughly:
 - A reader takes 180 bytes while waiting for the tail, so ten million at once take 1.8 GB. A crowd's other readers take none.

@@ -47,6 +47,7 @@ pub type Model {
   read_costs: Map<Int, Int> = Map(),
   question_cost: Int = 0,
   jobs: List<Job> = [],
+  most_waiting: Map<Int, Int> = Map(),
   held: Map<(Story, Int), List<Int>> = Map(),  // the committed version, then the pending ones
   most_held: Map<Int, Int> = Map(),
   stories: List<Story> = [],  // in the order in which the script first names them
@@ -130,6 +131,8 @@ fn Model.line_up(edit self, node: Int, read: Int, is_question: Bool, cost: Int) 
     @handle(@jobs.size - 1)
   } else {
     @due.push((end / 1000, :job(@jobs.size - 1)))
+    waiting = earlier.count(job => not job.is_handled) + 1
+    @most_waiting[node] = max(@most_waiting.get(node) else 0, waiting)
   }
 }
 
@@ -228,6 +231,11 @@ pub fn Model.report(self) -> Text {
   served = @visits.count(visit => visit.node == @tail()).with_commas()
   reads = counted(@visits.size, "read")
   questions = counted(@arrived.count(letter => letter.kind == :questions), "question")
+  has_costs = @plan.lines.any(((_, line)) => line is :read_cost(_, _) | :question_cost(_, _))
+  wait_rows = List.filled_by(if has_costs { @plan.length } else { 0 }, at => @wait_row(at))
+  [half, most, all] = figures(@visits) else panic("there are three figures")
+  last_line =
+    "Half of the reads took at most {half} ms, 99% at most {most} ms, and the slowest {all} ms.\n"
   [
     section("Edits", "story|version|sent|committed|acknowledged|text", "<<>>><", @edit_rows()),
     section("Answers", "start|end|node|story|version|how|text", ">><<<<<", @answer_rows()),
@@ -239,7 +247,9 @@ pub fn Model.report(self) -> Text {
     ),
     section("Retained versions", "time|story|node|committed|pending", "><<<<", @shown),
     section("Load", load_headings, "<>>>>>>", List.filled_by(@plan.length, at => @load_row(at))),
+    section("Waits", "node|busy|longest queue|median|99%|slowest", "<>>>>>", wait_rows),
     "The tail served {served} of {reads}, and answered {questions}.\n",
+    if has_costs and not @visits.is_empty() { last_line } else { "" },
   ].join("")
 }
 
@@ -304,6 +314,20 @@ fn Model.load_row(self, node: Int) -> Row {
     @most_held.get(node) else 1,
   ]
   ["n{node}"] + counts.map(count => count.with_commas())
+}
+
+fn Model.wait_row(self, node: Int) -> Row {
+  busy = @jobs.filter(job => job.node == node).sum(job => job.cost) / 1000
+  longest = (@most_waiting.get(node) else 0).with_commas()
+  ["n{node}", "{busy}", longest] + figures(@visits.filter(visit => visit.node == node))
+}
+
+// Returns the times in which half, 99% and all of these reads were answered.
+fn figures(visits: [Visit]) -> Row {
+  if visits.is_empty() { return ["-", "-", "-"] }
+
+  times = visits.map(visit => visit.end - visit.start).sorted()
+  [50, 99, 100].map(percent => "{times[(times.size * percent).ceil_div(100) - 1]}")
 }
 
 fn Model.text(self, story: Story, number: Int) -> Text {

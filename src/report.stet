@@ -1,11 +1,20 @@
 // Lays out a finished simulation as plain-text tables.
 import unicode { Align }
+import ./durations { Durations, Spread }
 import ./node { Answer, Content }
 import ./simulation { Load, Simulation, Time }
 
 // A table with no rows is left out.
 pub fn render(run: Simulation) -> Text {
-  sections = [edits(run), answers(run), crowds(run), holdings(run), loads(run), summary(run)]
+  sections = [
+    edits(run),
+    answers(run),
+    crowds(run),
+    holdings(run),
+    loads(run),
+    waits(run),
+    summary(run) + overall_waits(run),
+  ]
   sections.filter(section => not section.is_empty()).join("\n")
 }
 
@@ -100,12 +109,31 @@ fn loads(run: Simulation) -> Text {
   layout("Load", headings, rows)
 }
 
+fn waits(run: Simulation) -> Text {
+  var rows = List<List<Text>>()
+  for position, queue in run.queues {
+    times: List<Text> = match run.read_times[position].spread() {
+      some(spread) => ["{spread.median}", "{spread.p99}", "{spread.slowest}"]
+      none => ["-", "-", "-"]
+    }
+
+    rows.push([run.names[position], "{queue.busy_ms()}", queue.longest.with_commas()] + times)
+  }
+
+  layout("Waits", ["node", ">busy", ">longest queue", ">median", ">99%", ">slowest"], rows)
+}
+
 // Compares the tail's work with what it would do in a chain that sends it every read.
 fn summary(run: Simulation) -> Text {
   tail = run.loads[run.loads.size - 1]
   reads = run.loads.sum(reads_of).with_noun("read", "reads")
   questions = tail.questions_answered.with_noun("question", "questions")
   "The tail served {reads_of(tail).with_commas()} of {reads}, and answered {questions}.\n"
+}
+
+fn overall_waits(run: Simulation) -> Text {
+  Spread { median, p99, slowest } = Durations.merged(run.read_times).spread() else return ""
+  "Half of the reads took at most {median} ms, 99% at most {p99} ms, and the slowest {slowest} ms.\n"
 }
 
 fn reads_of(load: Load) -> Int { load.direct_reads + load.asked_reads }

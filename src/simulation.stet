@@ -4,6 +4,7 @@ import random
 import ./chain { Chain, MessageId, Outcome }
 import ./costs { Costs }
 import ./crowd { Crowd }
+import ./durations { Durations }
 import ./node {
   Answer, Content, Envelope, MessageKind, Position, ReadId, Version, VersionNumber, kind_of,
 }
@@ -80,7 +81,11 @@ pub type Simulation {
   pub readonly crowds: List<(StoryId, Crowd)> = [],
   pub readonly holdings: List<Holding> = [],
   pub readonly loads: List<Load>,
-  pub readonly queues: List<Queue<Job>>,  // one for each node, or none if the script has no costs
+
+  // These have one item for each node, or none if the script has no costs.
+  pub readonly queues: List<Queue<Job>>,
+  pub readonly read_times: List<Durations>,
+
   costs: Costs = Costs(),
   tail_only: Bool,  // whether every reader goes to the tail
   links: Links,
@@ -98,8 +103,10 @@ pub fn run(script: Script, seed: Int, tail_only: Bool = false) -> Simulation {
 
   links = Links { latency: script.latency, rng: random.new(seed) }
   loads = List.filled(script.nodes.size, Load {})
-  queues = List.filled(if script.has_costs() { script.nodes.size } else { 0 }, Queue<Job>())
-  var simulation = Simulation { names: script.nodes, loads, queues, tail_only, links }
+  timed_nodes = if script.has_costs() { script.nodes.size } else { 0 }
+  queues = List.filled(timed_nodes, Queue<Job>())
+  read_times = List.filled(timed_nodes, Durations())
+  var simulation = Simulation { names: script.nodes, loads, queues, read_times, tail_only, links }
   for event in script.events {
     simulation.run_until(event.time)
     simulation.now = event.time
@@ -275,6 +282,7 @@ fn Simulation.follow(edit self, id: StoryId, position: Position, take outcome: O
     :answered(answer) => {
       read = story.open_reads.swap_remove(answer.read) else panic("a read is only answered once")
       if answer.named is none { load.direct_reads += 1 } else { load.asked_reads += 1 }
+      if not @read_times.is_empty() { @read_times[position].add(@now - read.started) }
       match read.crowd {
         some(crowd) => @crowds[crowd].1.count(read.started, answer)
         none => @answers.push(AnsweredRead { read, ended: @now, answer })
