@@ -47,7 +47,7 @@ pub type Story {
   pub readonly name: Text,
   pub readonly edits: List<Edit> = [],  // version 1 comes first
   chain: Chain,
-  open_reads: Map<ReadId, Read> = Map(),
+  open_reads: Map<ReadId, Read> = Map(),  // the ones that are waiting for the tail
 }
   // The edits that are reported are the ones that the chain was given.
   claim @chain.written().size == @edits.size + 1 and @chain.written()[0] == :unpublished
@@ -251,8 +251,12 @@ fn Simulation.handle(edit self, job: Job) {
 
 fn Simulation.serve(edit self, read: Read) {
   edit story = @stories[read.story]
-  story.open_reads[story.chain.next_read] = read
-  @follow(read.story, read.position, story.chain.start_read(read.position))
+  id = story.chain.next_read
+  outcome = story.chain.start_read(read.position)
+  if outcome is :answered(answer) { return @note_answer(read, answer) }
+
+  story.open_reads[id] = read
+  @follow(read.story, read.position, outcome)
 }
 
 fn Simulation.deliver(edit self, id: StoryId, message: MessageId) {
@@ -281,15 +285,20 @@ fn Simulation.follow(edit self, id: StoryId, position: Position, take outcome: O
     }
     :answered(answer) => {
       read = story.open_reads.swap_remove(answer.read) else panic("a read is only answered once")
-      if answer.named is none { load.direct_reads += 1 } else { load.asked_reads += 1 }
-      if not @read_times.is_empty() { @read_times[position].add(@now - read.started) }
-      match read.crowd {
-        some(crowd) => @crowds[crowd].1.count(read.started, answer)
-        none => @answers.push(AnsweredRead { read, ended: @now, answer })
-      }
+      @note_answer(read, answer)
     }
     :acknowledged(number) => story.edits[number - 1].acknowledged = @now
     :dropped(_) => {}
+  }
+}
+
+fn Simulation.note_answer(edit self, read: Read, answer: Answer) {
+  edit load = @loads[read.position]
+  if answer.named is none { load.direct_reads += 1 } else { load.asked_reads += 1 }
+  if not @read_times.is_empty() { @read_times[read.position].add(@now - read.started) }
+  match read.crowd {
+    some(crowd) => @crowds[crowd].1.count(read.started, answer)
+    none => @answers.push(AnsweredRead { read, ended: @now, answer })
   }
 }
 
