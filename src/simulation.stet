@@ -100,6 +100,7 @@ pub type Simulation {
 pub fn run(script: Script, seed: Int, tail_only: Bool = false) -> Simulation {
   claim every story in result.stories { story.chain.network.in_flight.is_empty() }
   claim every story in result.stories { story.open_reads.is_empty() and story.has_converged() }
+  claim every queue in result.queues { queue.waiting.is_empty() }
 
   links = Links { latency: script.latency, rng: random.new(seed) }
   loads = List.filled(script.nodes.size, Load {})
@@ -108,6 +109,8 @@ pub fn run(script: Script, seed: Int, tail_only: Bool = false) -> Simulation {
   read_times = List.filled(timed_nodes, Durations())
   var simulation = Simulation { names: script.nodes, loads, queues, read_times, tail_only, links }
   for event in script.events {
+    invariant simulation.forgets_nothing()
+
     simulation.run_until(event.time)
     simulation.now = event.time
     simulation.perform(event.command)
@@ -212,6 +215,8 @@ fn Simulation.start_read(edit self, id: StoryId, chosen: Position, crowd: CrowdI
 
 // Of all the messages, only a question can have to wait.
 fn Simulation.arrive(edit self, id: StoryId, message: MessageId) {
+  claim if (old self).forgets_only(id, Outcome.sent(message)) { @forgets_nothing() }
+
   if not @queues.is_empty()
       and @stories[id].chain.network.in_flight[message].message is :question(_, _) {
     @enqueue(@names.size - 1, :question(id, message), @costs.question)
@@ -221,6 +226,8 @@ fn Simulation.arrive(edit self, id: StoryId, message: MessageId) {
 }
 
 fn Simulation.enqueue(edit self, position: Position, job: Job, cost: Number) {
+  claim if (old self).forgets_only_job(job) { @forgets_nothing() }
+
   if @queues[position].admit(job, @now, cost, @scheduled) { return @handle(job) }
 
   @scheduled += 1
@@ -229,6 +236,11 @@ fn Simulation.enqueue(edit self, position: Position, job: Job, cost: Number) {
 
 // Only a queue's first job is on the agenda, where it takes the place that it got on arrival.
 fn Simulation.schedule_first_job(edit self, position: Position) {
+  claim @queues[position].waiting.is_empty() or @is_due(:finish_job(position))
+  claim every other: Task {
+    if (old self).is_due(other) { @is_due(other) }
+  }
+
   first = @queues[position].waiting.first() else return
   @agenda.push(
     Appointment { time: first.due, order: first.order, task: :finish_job(position) },
@@ -237,12 +249,18 @@ fn Simulation.schedule_first_job(edit self, position: Position) {
 }
 
 fn Simulation.finish_job(edit self, position: Position) {
+  claim if (old self).tracks_all_but(0, none) and (old self).are_working_but(position) {
+    @forgets_nothing()
+  }
+
   job = @queues[position].take_first(@now)
   @schedule_first_job(position)
   @handle(job)
 }
 
 fn Simulation.handle(edit self, job: Job) {
+  claim if (old self).forgets_only_job(job) { @forgets_nothing() }
+
   match job {
     :read(read) => @serve(read)
     :question(id, message) => @deliver(id, message)
@@ -250,6 +268,8 @@ fn Simulation.handle(edit self, job: Job) {
 }
 
 fn Simulation.serve(edit self, read: Read) {
+  claim if (old self).forgets_nothing() { @forgets_nothing() }
+
   edit story = @stories[read.story]
   id = story.chain.next_read
   outcome = story.chain.start_read(read.position)
@@ -322,12 +342,13 @@ fn Story.note_commit(edit self, now: Time) {
   if number > 0 and @edits[number - 1].committed is none { @edits[number - 1].committed = now }
 }
 
-// With nothing left on the agenda, every message has arrived, so no read is open and the nodes
-// agree.
+// With nothing left on the agenda, the queues are empty and every message has arrived, so no read
+// is open and the nodes agree.
 proof fn Simulation.finishes(self) {
   require @forgets_nothing() and @agenda.is_empty()
   claim every story in @stories { story.chain.network.in_flight.is_empty() }
   claim every story in @stories { story.open_reads.is_empty() and story.has_converged() }
+  claim every queue in @queues { queue.waiting.is_empty() }
 
   prove every story in @stories { story.chain.network.in_flight.is_empty() }
   prove every story in @stories { story.has_converged() } by { story.chain.converges() }
@@ -350,14 +371,40 @@ spec fn Simulation.is_due(self, task: Task) -> Bool {
   any appointment in @agenda.items() { appointment.task == task }
 }
 
-// Whether every message in flight is on the agenda, and every open read has a message in flight.
+spec fn Simulation.is_queued(self, job: Job) -> Bool {
+  any queue in @queues {
+    any each in queue.waiting.items() { each.job == job }
+  }
+}
+
+// Whether each node but this one has nothing in its queue, or else will get back to it.
+spec fn Simulation.are_working_but(self, except: Position?) -> Bool {
+  every position, queue in @queues {
+    except == position or queue.waiting.is_empty() or @is_due(:finish_job(position))
+  }
+}
+
+// Whether every queue that has a job is on the agenda, every message in flight is on the agenda or
+// in a queue, and every open read has a message in flight.
 spec fn Simulation.forgets_nothing(self) -> Bool { @forgets_only(0, none) }
 
 // The same, but for one outcome of one story, which is being dealt with.
 spec fn Simulation.forgets_only(self, busy: StoryId, in_hand: Outcome?) -> Bool {
+  @are_working_but(none) and @tracks_all_but(busy, in_hand)
+}
+
+spec fn Simulation.forgets_only_job(self, job: Job) -> Bool {
+  match job {
+    :read(_) => @forgets_nothing()
+    :question(id, message) => @forgets_only(id, Outcome.sent(message))
+  }
+}
+
+spec fn Simulation.tracks_all_but(self, busy: StoryId, in_hand: Outcome?) -> Bool {
   every id, story in @stories {
     (every message, _ in story.chain.network.in_flight {
       @is_due(:deliver(id, message))
+        or @is_queued(:question(id, message))
         or (id == busy and in_hand is some(:sent(sent)) and sent == message)
     })
       and every read, _ in story.open_reads {
