@@ -49,6 +49,8 @@ pub type Story {
   chain: Chain,
   open_reads: Map<ReadId, Read> = Map(),  // the ones that are waiting for the tail
 }
+  claim every id, _ in @open_reads { id < @chain.next_read }
+
   // The edits that are reported are the ones that the chain was given.
   claim @chain.written().size == @edits.size + 1 and @chain.written()[0] == :unpublished
   claim every at, change in @edits {
@@ -101,6 +103,7 @@ pub fn run(script: Script, seed: Int, tail_only: Bool = false) -> Simulation {
   claim every story in result.stories { story.chain.network.in_flight.is_empty() }
   claim every story in result.stories { story.open_reads.is_empty() and story.has_converged() }
   claim every queue in result.queues { queue.waiting.is_empty() }
+  claim result.loads.sum(load => load.direct_reads + load.asked_reads) == result.reads_started
 
   links = Links { latency: script.latency, rng: random.new(seed) }
   loads = List.filled(script.nodes.size, Load {})
@@ -109,7 +112,7 @@ pub fn run(script: Script, seed: Int, tail_only: Bool = false) -> Simulation {
   read_times = List.filled(timed_nodes, Durations())
   var simulation = Simulation { names: script.nodes, loads, queues, read_times, tail_only, links }
   for event in script.events {
-    invariant simulation.forgets_nothing()
+    invariant simulation.forgets_nothing() and simulation.unaccounted() == 0
 
     simulation.run_until(event.time)
     simulation.now = event.time
@@ -123,10 +126,12 @@ pub fn run(script: Script, seed: Int, tail_only: Bool = false) -> Simulation {
 }
 
 fn Simulation.run_until(edit self, time: Time) {
+  claim @unaccounted() == (old self).unaccounted()
   claim if (old self).forgets_nothing() { @forgets_nothing() }
   claim if time == Int.max_value() { @agenda.is_empty() }
 
   while @agenda.peek() is some(first) and first.time <= time {
+    invariant @unaccounted() == (old self).unaccounted()
     invariant if (old self).forgets_nothing() { @forgets_nothing() }
 
     due = @agenda.pop(is_sooner) else panic("the agenda has a first item")
@@ -150,6 +155,7 @@ fn Simulation.schedule(edit self, time: Time, task: Task) {
 }
 
 fn Simulation.perform(edit self, command: Command) {
+  claim @unaccounted() == (old self).unaccounted()
   claim if (old self).forgets_nothing() { @forgets_nothing() }
 
   match command {
@@ -168,6 +174,7 @@ fn Simulation.perform(edit self, command: Command) {
 
 // Adds the story if it's new, since a reader may ask for one that hasn't been published.
 fn Simulation.story_id(edit self, name: Str) -> StoryId {
+  claim @unaccounted() == (old self).unaccounted()
   claim if (old self).forgets_nothing() { @forgets_nothing() }
 
   if @story_ids.get(name) is some(id) { return id }
@@ -179,6 +186,7 @@ fn Simulation.story_id(edit self, name: Str) -> StoryId {
 }
 
 fn Simulation.submit(edit self, id: StoryId, content: Content) {
+  claim @unaccounted() == (old self).unaccounted()
   claim if (old self).forgets_nothing() { @forgets_nothing() }
 
   edit story = @stories[id]
@@ -193,6 +201,7 @@ fn Simulation.schedule_reader(edit self, id: CrowdId) {
 }
 
 fn Simulation.admit_reader(edit self, id: CrowdId) {
+  claim @unaccounted() == (old self).unaccounted()
   claim if (old self).forgets_nothing() { @forgets_nothing() }
 
   position = @crowds[id].1.admit(@names.size)
@@ -201,6 +210,7 @@ fn Simulation.admit_reader(edit self, id: CrowdId) {
 }
 
 fn Simulation.start_read(edit self, id: StoryId, chosen: Position, crowd: CrowdId?) {
+  claim @unaccounted() == (old self).unaccounted()
   claim if (old self).forgets_nothing() { @forgets_nothing() }
 
   position = if @tail_only { @names.size - 1 } else { chosen }
@@ -215,6 +225,7 @@ fn Simulation.start_read(edit self, id: StoryId, chosen: Position, crowd: CrowdI
 
 // Of all the messages, only a question can have to wait.
 fn Simulation.arrive(edit self, id: StoryId, message: MessageId) {
+  claim @unaccounted() == (old self).unaccounted()
   claim if (old self).forgets_only(id, Outcome.sent(message)) { @forgets_nothing() }
 
   if not @queues.is_empty()
@@ -226,6 +237,7 @@ fn Simulation.arrive(edit self, id: StoryId, message: MessageId) {
 }
 
 fn Simulation.enqueue(edit self, position: Position, job: Job, cost: Number) {
+  claim @unaccounted() == (old self).unaccounted() - Int(job is :read(_))
   claim if (old self).forgets_only_job(job) { @forgets_nothing() }
 
   if @queues[position].admit(job, @now, cost, @scheduled) { return @handle(job) }
@@ -249,6 +261,7 @@ fn Simulation.schedule_first_job(edit self, position: Position) {
 }
 
 fn Simulation.finish_job(edit self, position: Position) {
+  claim @unaccounted() == (old self).unaccounted()
   claim if (old self).tracks_all_but(0, none) and (old self).are_working_but(position) {
     @forgets_nothing()
   }
@@ -259,6 +272,7 @@ fn Simulation.finish_job(edit self, position: Position) {
 }
 
 fn Simulation.handle(edit self, job: Job) {
+  claim @unaccounted() == (old self).unaccounted() - Int(job is :read(_))
   claim if (old self).forgets_only_job(job) { @forgets_nothing() }
 
   match job {
@@ -268,6 +282,7 @@ fn Simulation.handle(edit self, job: Job) {
 }
 
 fn Simulation.serve(edit self, read: Read) {
+  claim @unaccounted() == (old self).unaccounted() - 1
   claim if (old self).forgets_nothing() { @forgets_nothing() }
 
   edit story = @stories[read.story]
@@ -280,6 +295,7 @@ fn Simulation.serve(edit self, read: Read) {
 }
 
 fn Simulation.deliver(edit self, id: StoryId, message: MessageId) {
+  claim @unaccounted() == (old self).unaccounted()
   claim if (old self).forgets_only(id, Outcome.sent(message)) { @forgets_nothing() }
 
   edit chain = @stories[id].chain
@@ -292,6 +308,7 @@ fn Simulation.deliver(edit self, id: StoryId, message: MessageId) {
 
 // Records what a node has just done, and schedules the arrival of any message that it sent.
 fn Simulation.follow(edit self, id: StoryId, position: Position, take outcome: Outcome) {
+  claim @unaccounted() == (old self).unaccounted()
   claim if (old self).forgets_only(id, old outcome) { @forgets_nothing() }
 
   edit story = @stories[id]
@@ -365,6 +382,15 @@ pub spec fn Story.has_converged(self) -> Bool {
   }
 
   every node in @chain.nodes { node.committed == last and node.pending.is_empty() }
+}
+
+// Returns how many readers have arrived, less those who are in a queue, are waiting for the tail or
+// have been answered.
+spec fn Simulation.unaccounted(self) -> Int {
+  queued = @queues.sum(queue => queue.waiting.items().count(each => each.job is :read(_)))
+  asking = @stories.sum(story => story.open_reads.size)
+  answered = @loads.sum(load => load.direct_reads + load.asked_reads)
+  @reads_started - queued - asking - answered
 }
 
 spec fn Simulation.is_due(self, task: Task) -> Bool {
