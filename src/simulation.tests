@@ -187,6 +187,13 @@ test "a story's length doesn't add to the cost of each hop or read" {
   expect tasks.isolated(limits, f: () => run(plan, 1).stories[0].edits.size) == 1
 }
 
+// Keeping as little as 8 bytes for each reader would go over the limit.
+test "with costs, a crowd's readers who never wait take no memory" {
+  plan = script.parse("chain a b\n0 cost reads 1\n0 crowd s 300000 over 300")
+  limits = tasks.Limits { memory: 1 << 20 }
+  expect tasks.isolated(limits, f: () => run(plan, 1).reads_started) == 300_000
+}
+
 test "a show takes no time over stories that were only read" {
   reads = List.filled_by(20_000, story => "0 read s{story} at a\n").join("")
   plan = script.parse("chain a\n{reads}{"0 show\n".repeat(20_000)}")

@@ -35,3 +35,25 @@ expect_line 's v1 1000000000 100000000000000 199999000000000 "Text"'
   printf '\n100 crowd s 5000000 over 10000\n'
 } | timeout 20 "$PROGRAM" > out
 expect_line 'The tail served 1,000,000 of 5,000,000 reads, and answered 0 questions\.'
+
+# A million readers wait in one queue, at the highest cost, so each takes a different time.
+printf 'chain a b\n0 cost reads 1000000000\n0 crowd s 1000000 over 0\n' |
+  timeout 20 "$PROGRAM" --tail-only > out
+expect_line 'b 1000000000000 1,000,000 500000000000 990000000000 1000000000000'
+
+# So do a million questions, since the story's update is held up on its way to the tail.
+{
+  printf 'chain a b\n0 cost questions 1000\n0 delay updates to b by 1000000000\n'
+  printf '0 publish s Text\n0 crowd s 2000000 over 0\n'
+} | timeout 30 "$PROGRAM" > out
+expect_line 'a 0 0 500020 990020 1000020'
+expect_line 'b 1000000 1,000,000 0 0 0'
+
+# Setting every node's cost takes no longer on a very long chain, or after each has had its own.
+{
+  echo "chain $(seq 100000 | tr '\n' ' ')"
+  seq 100000 | sed 's/.*/0 cost reads 9000 at &/'
+  seq 1000000 | sed 's/.*/0 cost reads &/'
+  echo '0 crowd s 100000 over 0'
+} | timeout 20 "$PROGRAM" > out
+expect_line 'Half of the reads took at most 1000 ms, 99% at most 1000 ms, and the slowest 1000 ms\.'
