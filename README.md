@@ -1,6 +1,6 @@
 # Read From Any Link
 
-`anylink` simulates a newsroom's replication chain in which every node serves readers. Edits pass from the head to the tail, which commits them, and acknowledgments travel back. A node with nothing pending answers a reader directly. Otherwise it asks the tail for a version number. You give the command a script, and it reports the edits, the answers, the retained versions and each node's load.
+`anylink` simulates a newsroom's replication chain in which every node serves readers. Edits pass from the head to the tail, which commits them, and acknowledgments travel back. A node with nothing pending answers a reader directly. Otherwise it asks the tail for a version number. You give the command a script, and it reports the edits, the answers, the retained versions, each node's load and how long its readers waited.
 
     stet build                                       # writes tmp/main
     tmp/main examples/correction.txt                 # four readers race a correction and a takedown
@@ -18,8 +18,39 @@ The first example's answers are:
 
 With no file, it reads standard input. It exits with 1 for a mistake in the script, 2 for a wrong option or a file that it can't read, and 3 if it can't write the report.
 
+## A breaking story, played both ways
+In examples/overload.txt, a million readers arrive in ten seconds, while the story is corrected twice and taken down. A read costs 40 microseconds, so one node can serve a quarter of them in that time. When all five nodes serve, they keep up, and the slow reads are those that have to ask the tail:
+
+    tmp/main examples/overload.txt
+
+    Waits
+    node    busy  longest queue  median  99%  slowest
+    london  8000              0       0   29       54
+    paris   8000              0       0   22       54
+    berlin  8000              0       0    0       54
+    madrid  8000              0       0    0       54
+    oslo    8042            417       0    1        5
+
+    The tail served 200,000 of 1,000,000 reads, and answered 8,580 questions.
+    Half of the reads took at most 0 ms, 99% at most 2 ms, and the slowest 54 ms.
+
+When only the tail serves, it falls 30 seconds behind:
+
+    tmp/main --tail-only examples/overload.txt
+
+    Waits
+    node     busy  longest queue  median    99%  slowest
+    london      0              0       -      -        -
+    paris       0              0       -      -        -
+    berlin      0              0       -      -        -
+    madrid      0              0       -      -        -
+    oslo    40000        750,001   15000  29700    30001
+
+    The tail served 1,000,000 of 1,000,000 reads, and answered 0 questions.
+    Half of the reads took at most 15000 ms, 99% at most 29700 ms, and the slowest 30001 ms.
+
 ## Scripts
-Times are in milliseconds, and can't go backward. Numbers are whole, from 0 to 1,000,000,000. A line that starts with `#` is a comment. Nothing else is, so a story's text may contain `#`. A line ends with LF, CRLF or a lone CR, and with nothing else. A script may mix the three.
+Times are in milliseconds, and can't go backward. Costs are in microseconds. Numbers are whole, from 0 to 1,000,000,000. A line that starts with `#` is a comment. Nothing else is, so a story's text may contain `#`. A line ends with LF, CRLF or a lone CR, and with nothing else. A script may mix the three.
 
 Spaces, tabs and form feeds separate words. Stories and nodes have one-word names, and a node's can't start with `#`. A name that contains any other of Unicode's White_Space characters, such as a no-break space, is a mistake. A story's text and a comment may contain them. Names are compared byte for byte, so the two ways to write `é`, as U+00E9 or as `e` and U+0301, make different names.
 
@@ -60,7 +91,9 @@ If there were reads, that report ends with the same three figures for all of the
 
 ## Memory
 A run's size has no limit, so a large enough script can use up the memory. Roughly:
-- A reader takes 180 bytes while waiting for the tail, so ten million at once take 1.8 GB. A crowd's other readers take none.
+- A reader takes 180 bytes while waiting for the tail, so ten million at once take 1.8 GB.
+- A job takes about 115 bytes while it's in a queue. With costs, each different time that a node's reads took adds about 85 bytes until the end. So a million readers in one queue take up to 0.2 GB, and under a second.
+- A crowd's readers who never wait take none.
 - A story takes 1 KB, plus 75 bytes for each node, even if it's only read. With one edit, it takes about 500 bytes for each node, counting its rows in the report. So on 1,000 nodes, 10,000 stories that are only read take 0.7 GB, and 1,000 published ones take 0.5 GB.
 
 ## What's proved
@@ -72,27 +105,36 @@ These hold for a story on a chain of any length, whatever order its messages arr
 - An answer says truly whether the node asked the tail, and which version the tail named.
 - No read is answered twice.
 
+Those proofs count a read as starting when its node handles it. Its reader arrives no later than that, so they hold however long the queues are.
+
 Every message that's sent does arrive in this program, and for that case these are proved too:
 - Messages can't go round forever. Once edits and reads stop, only so many more can be delivered.
 - When they've all arrived, every read has had exactly one answer, and every node holds the story's last edit and nothing else.
-- A run only ends in that state, whatever the script and the seed. No message is left in flight, no reader is left waiting, and each node holds the last of the edits that the run recorded.
+- A run only ends in that state, whatever the script, the seed and the options. No message is left in flight, every queue is empty, no reader is left waiting, and each node holds the last of the edits that the run recorded. The reads in the nodes' loads add up to the readers who arrived.
+
+For a node's queue, given each job's arrival and cost:
+- Jobs leave in order of arrival, and one only skips the queue if that's empty and the job finishes in the same millisecond.
+- No job begins before it arrives, or before every earlier one has had its whole cost. The node never idles while one waits.
+- A waiting job is due in the millisecond in which it finishes. That the run takes it out just then is checked on every call. Giving each job to the right queue, with the cost that's in force, is only tested.
 
 It's also proved that no accepted script has one of the delays that can't apply, and that no node is ever sent such a message.
 
 Otherwise, the proofs stop at the nodes' answers and the state in which a run ends. They don't say that the run played the script's lines, or that the report shows what happened. They cover calls that return, so they don't rule out a panic or running out of memory, or show that a whole run ends.
 
 ## What's only tested
-- Reading scripts, the simulated clock and delays, sending each read and edit to the right story and node, the times, the counts, and the printed report. On drawn scripts with every kind of line, the whole report has to equal that of a plain model, which shares only the random number generator with the program.
-- That the answers which the run records, for single readers and for crowds, are committed, not stale, and as the script wrote them. They're judged by the model's commit times. A crowd doesn't record when each read ended, so there the test allows for the longest round trip to the tail.
+- Reading scripts, the simulated clock, delays and costs, the order within a millisecond, `--tail-only`, sending each read and edit to the right story and node, the times, the counts, the figures in `Waits`, and the printed report. On drawn scripts with every kind of line, played both ways, the whole report has to equal that of a plain model, which shares only the random number generator with the program.
+- That the answers which the run records, for single readers and for crowds, are committed, not stale, and as the script wrote them. They're judged by the model's commit times. A crowd doesn't record when each read ended, so there the test allows for the longest round trip to the tail, and the longest waits in a queue.
 - That each edit is either acknowledged once, or overtaken and never committed. This is tried on generated runs, and on every ordering of some small ones.
 - That a delay is accepted whenever its node can get that kind of message, and that a run can really send it one. This is tried for each kind and node, on chains of up to six.
+- That a cost for `questions` is accepted just at a node that can get them, on chains of up to six.
 - That a script means the same, and a mistake has the same line number, however the lines end.
 - That a name with a space in it is refused. This is tried for each such character, in each name on each kind of line.
-- The messages for mistakes, the exit codes, and that large scripts finish.
+- The messages for mistakes, the exit codes, and that large scripts finish, including a million reads or questions in one queue.
+- That a crowd's readers who never wait take no memory.
 - That a story's length doesn't add to the cost of each read, and that no kind of line slows down with the lines before it.
 
 ## What's checked at run time
-Indexes and arithmetic that aren't proved safe, that a message is in flight when it's delivered, and that an answer belongs to a read that's still open. If one of these failed, the program would stop without a report.
+Indexes and arithmetic that aren't proved safe, that a message is in flight when it's delivered, that a waiting job is handled just when it's due, and that an answer belongs to a read that's still open. If one of these failed, the program would stop without a report.
 
 ## The code
-src/node.stet has the rules that each node follows. src/chain.stet joins the nodes, and proves the promises about them, in the terms of src/history.stet. src/simulation.stet decides when each message arrives, and proves how a run ends. src/drawn.tests draws scripts, and src/model.tests is the plain model, which has to change whenever a rule or the report does.
+src/node.stet has the rules that each node follows. src/chain.stet joins the nodes, and proves the promises about them, in the terms of src/history.stet. src/queue.stet decides when a node gets to each job, and proves the promises about that. src/simulation.stet decides when each message arrives, and proves how a run ends. src/drawn.tests draws scripts, and src/model.tests is the plain model, which has to change whenever a rule or the report does.

@@ -133,6 +133,7 @@ test "a crowd is spread over the nodes, and reported by version" with scenarios 
 
 const correction_example: [u8] = embed "../examples/correction.txt"
 const breaking_story_example: [u8] = embed "../examples/breaking-story.txt"
+const overload_example: [u8] = embed "../examples/overload.txt"
 
 test "the examples show what their comments say" with scenarios {
   with_tool(() => {
@@ -145,6 +146,41 @@ test "the examples show what their comments say" with scenarios {
       """)
     write_file("breaking", breaking_story_example)
     expect run_command("breaking").stdout.contains("The tail served 200,000 of 1,000,000 reads")
+  })
+}
+
+test "the breaking story's waits are as README.md shows them, both ways" with scenarios {
+  set_time_limit(120s)
+  every_node = """
+    Waits
+    node    busy  longest queue  median  99%  slowest
+    london  8000              0       0   29       54
+    paris   8000              0       0   22       54
+    berlin  8000              0       0    0       54
+    madrid  8000              0       0    0       54
+    oslo    8042            417       0    1        5
+
+    The tail served 200,000 of 1,000,000 reads, and answered 8,580 questions.
+    Half of the reads took at most 0 ms, 99% at most 2 ms, and the slowest 54 ms.
+
+    """
+  tail_only = """
+    Waits
+    node     busy  longest queue  median    99%  slowest
+    london      0              0       -      -        -
+    paris       0              0       -      -        -
+    berlin      0              0       -      -        -
+    madrid      0              0       -      -        -
+    oslo    40000        750,001   15000  29700    30001
+
+    The tail served 1,000,000 of 1,000,000 reads, and answered 0 questions.
+    Half of the reads took at most 15000 ms, 99% at most 29700 ms, and the slowest 30001 ms.
+
+    """
+  with_tool(() => {
+    write_file("overload", overload_example)
+    expect run_command("overload").stdout.ends_with(every_node)
+    expect run_command("--tail-only overload").stdout.ends_with(tail_only)
   })
 }
 
