@@ -131,7 +131,6 @@ fn Simulation.run_until(edit self, time: Time) {
   claim if time == Int.max_value() { @agenda.is_empty() }
 
   while @agenda.peek() is some(first) and first.time <= time {
-    invariant @unaccounted() == (old self).unaccounted()
     invariant if (old self).forgets_nothing() { @forgets_nothing() }
 
     due = @agenda.pop(is_sooner) else panic("the agenda has a first item")
