@@ -1,7 +1,9 @@
 # Notes
 
 ## Open questions about the spec
-None.
+**Is it right that, with `--share-questions`, some reads wait for a second reply?** The ticket says that one reply serves all the reads that are waiting for it. That would break rules 1 and 3. The tail names v1, then commits a takedown, and a reader sees that. A later read joins the question while its reply is still on the way, and would get v1. So those rules win, and rule 15 says which reads wait again.
+
+A node can't tell when the tail answered or committed, so it also holds such a read back in runs where the older text would have turned out to be harmless. Only the simulator could tell those runs apart, and then the report would show waits that no real chain could match. The price is up to one more round trip for those reads.
 
 ## Rules that must always hold
 1. Once any reader has seen a correction or a takedown, no read that starts later gets the earlier text.
@@ -16,6 +18,9 @@ None.
 10. Rules 1 to 6 hold however long the queues are. A read starts when its reader arrives, but the node only looks at the story when it handles the read.
 11. Edits, updates, acks and replies cost nothing and never wait in a queue.
 12. The same scripts are mistakes with `--tail-only` as without.
+13. With `--share-questions`, a node never has two questions out about the same story. A question is out from when it's sent until its reply arrives, including any time in the tail's queue.
+14. Rules 1 to 12 hold with `--share-questions` too. With `--tail-only`, it changes nothing.
+15. A reply serves every read that's waiting for it, with one exception. If a read came after the question was sent, and its node then held a version that's still pending once the reply is in, the read waits for the next reply. The node asks again at once, and that reply serves it.
 
 ## Other rules
 - The tail's reply counts as an acknowledgment for the node that gets it. The node commits the version that the tail names, so a delayed acknowledgment costs the tail a few questions, and not one for each read.
@@ -25,6 +30,8 @@ None.
 - Only messages between nodes, and reads and questions that have a cost, take time. Readers and editors reach a node at once.
 - A job keeps the cost that was in force when it arrived. A `cost` line follows the messages and crowds' readers that are due in its millisecond, so those still have the earlier cost.
 - A read that has to ask the tail costs its node once. The node goes on to its next job while the question is away.
+- A read that waits for a shared reply, even a second one, costs its node once and isn't in its queue. Asking again costs the node nothing, and the tail one question.
+- Whether a read shares a question is decided when the node handles it. An ack releases no read that's already waiting, and a read that finds nothing pending is answered directly, even while a question is out.
 - A job counts as waiting until it's handled, even while the node works on it. One that's handled at once never counts.
 - `Waits` covers the whole run, including the reads before the first `cost` line. Its times have no commas, like the report's other times.
 - A delay applies to messages that are sent while it's in force, and replaces any earlier delay of that kind to that node.
