@@ -1,0 +1,61 @@
+// The reads that share one node's questions about one story.
+//
+// A read that comes after a question was sent may also come after the tail answered it, and after
+// the tail committed something newer. The node can't tell. But every version passes through the
+// node on its way to the tail, so the newest one that it held when the read came is new enough.
+import ./node { Action, Answer, Node, ReadId, VersionNumber }
+
+// `newest` is the newest version that the node held when it handled this read.
+pub data Sharer { read: ReadId, newest: VersionNumber }
+
+pub type Stage =
+  | idle
+  | asking                                       // a question is out
+  | replied(read: ReadId, named: VersionNumber)  // its reply is in, and is being shared
+
+// The read that a question was sent for isn't kept here, since the reply names it.
+pub type Lobby {
+  pub readonly stage: Stage = :idle,
+  pub readonly sharers: Deque<Sharer> = Deque(),  // oldest first
+}
+  claim if @stage is :idle { @sharers.is_empty() }
+  claim if @stage is :replied(_, _) { not @sharers.is_empty() }
+
+pub fn Lobby.new() -> Lobby { Lobby {} }
+
+// Does as the node would alone, but returns none if the read waits for a question that's out.
+// Reads have to be numbered in the order in which they're handled.
+pub fn Lobby.start_read(edit self, node: Node, read: ReadId) -> Action? {
+  if node.pending.is_empty() { return node.start_read(read) }
+
+  if @stage is :idle {
+    @stage = :asking
+    return node.start_read(read)
+  }
+
+  @sharers.push_back(Sharer { read, newest: node.newest() })
+  none
+}
+
+// Notes a reply that the node has just received.
+pub fn Lobby.hear(edit self, read: ReadId, named: VersionNumber) {
+  @stage = if @sharers.is_empty() { :idle } else { :replied(read, named) }
+}
+
+// Whether the caller has to call `release`.
+pub fn Lobby.has_reply(self) -> Bool { @stage is :replied(_, _) }
+
+// Answers the read that has waited longest, or asks again if the reply may be too old for it.
+pub fn Lobby.release(edit self, node: Node) -> Action {
+  :replied(asked_for, named) = @stage else panic("a reply is only shared once it's in")
+  Sharer { read, newest } = @sharers[0]
+  if read < asked_for or newest <= node.committed.number {
+    @sharers.remove(0)
+    if @sharers.is_empty() { @stage = :idle }
+    return :answer(Answer { read, version: node.committed, named })
+  }
+
+  // The question is sent for the latest read, so that its reply will do for all the others.
+  @stage = :asking
+  node.start_read(@sharers.remove(@sharers.size - 1).read)
+}
