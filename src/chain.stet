@@ -2,6 +2,7 @@
 //
 // The caller chooses which message arrives next, so nothing here depends on timing.
 import ./history { History }
+import ./lobby { Lobby }
 import ./node {
   Action, Answer, Content, Envelope, Node, Position, ReadId, VersionNumber, can_receive, kind_of,
 }
@@ -14,6 +15,7 @@ pub type Outcome =
   | answered(Answer)
   | acknowledged(VersionNumber)
   | dropped(VersionNumber)
+  | joined  // the read waits for the reply to a question that's already out
 
 pub type Network {
   pub readonly in_flight: Map<MessageId, Envelope> = Map(),
@@ -37,6 +39,7 @@ fn Network.carry(edit self, take action: Action) -> Outcome {
 
 pub type Chain {
   pub readonly nodes: List<Node>,
+  pub readonly lobbies: List<Lobby>,  // one for each node, or none if reads don't share questions
   pub readonly network: Network = Network {},
   pub readonly next_read: ReadId = 0,  // the id that the next read will get
   history: ProofOnly<History> = proof_only(History.new()),
@@ -68,12 +71,15 @@ pub type Chain {
   claim every position in 1..@nodes.size { is_catching_up(@nodes, position, @network) }
   claim every position in 0..@nodes.size { will_hear_of_commit(@nodes, position, @network) }
 
-pub fn Chain.new(length: Size) -> Chain {
+pub fn Chain.new(length: Size, share_questions: Bool = false) -> Chain {
   require length > 0
   claim result.nodes.size == length and result.network.in_flight.is_empty()
   claim result.written() == [:unpublished]
 
-  Chain { nodes: List.filled_by(length, position => Node(position, length - 1)) }
+  Chain {
+    nodes: List.filled_by(length, position => Node(position, length - 1)),
+    lobbies: List.filled(if share_questions { length } else { 0 }, Lobby()),
+  }
 }
 
 // Returns the number of the last version that the tail has committed.
@@ -120,13 +126,21 @@ pub fn Chain.start_read(edit self, position: Position) -> Outcome {
   }
 
   @history = proof_only(@history.with_read(@next_read, tail_version(@nodes)))
-  action = @nodes[position].start_read(@next_read)
+  read = @next_read
   @next_read += 1
-  outcome = @network.carry(action)
+  outcome = if @lobbies.is_empty() {
+    @network.carry(@nodes[position].start_read(read))
+  } else if @lobbies[position].start_read(@nodes[position], read) is some(action) {
+    @network.carry(action)
+  } else {
+    Outcome.joined
+  }
+
   @history = proof_only(recorded(@history, outcome, @nodes))
   outcome
 }
 
+// After a reply, the caller has to call `release` for as long as the node `has_reply`.
 pub fn Chain.deliver(edit self, id: MessageId) -> Outcome {
   claim @history == recorded(old @history, result, @nodes)
 
@@ -152,6 +166,7 @@ pub fn Chain.deliver(edit self, id: MessageId) -> Outcome {
 
   Envelope { to, message } =
     @network.in_flight.swap_remove(id) else panic("a message is only delivered once")
+  if not @lobbies.is_empty() and message is :reply(read, named) { @lobbies[to].hear(read, named) }
   action = @nodes[to].receive(message)
 
   // The messages that are still in flight stay true, and so is any new one. Without these steps,
@@ -169,6 +184,20 @@ pub fn Chain.deliver(edit self, id: MessageId) -> Outcome {
 
   prove is_catching_up(@nodes, to, @network) and is_catching_up(@nodes, to + 1, @network)
 
+  @history = proof_only(recorded(@history, outcome, @nodes))
+  outcome
+}
+
+// Whether this node has had a reply that some of its reads are still waiting to share.
+pub fn Chain.has_reply(self, position: Position) -> Bool {
+  @lobbies.get(position) is some(each) and each.has_reply()
+}
+
+// Answers one of those reads, or asks the tail again for all that are left.
+pub fn Chain.release(edit self, position: Position) -> Outcome {
+  require @has_reply(position)
+
+  outcome = @network.carry(@lobbies[position].release(@nodes[position]))
   @history = proof_only(recorded(@history, outcome, @nodes))
   outcome
 }
@@ -286,6 +315,6 @@ spec fn recorded(history: History, outcome: Outcome, nodes: [Node]) -> History {
   match outcome {
     :answered(answer) => next.with_event(:answered(answer))
     :acknowledged(number) => next.with_event(:acknowledged(number))
-    :sent(_) | :dropped(_) => next
+    :sent(_) | :dropped(_) | :joined => next
   }
 }

@@ -17,6 +17,8 @@ type Audit {
   open_edits: Set<VersionNumber> = Set(),
   newer_than_named: Int = 0,
   dropped: Int = 0,
+  joined: Int = 0,
+  asked_again: Int = 0,
 }
 
 fn Audit.step(edit self, step: Step) {
@@ -26,7 +28,7 @@ fn Audit.step(edit self, step: Step) {
     :read(choice) => @read(Int(choice) % @chain.nodes.size)
     :deliver(choice) => {
       ids = @chain.network.in_flight.keys()
-      if not ids.is_empty() { @check(@chain.deliver(ids[Int(choice) % ids.size])) }
+      if not ids.is_empty() { @deliver(ids[Int(choice) % ids.size]) }
     }
   }
 }
@@ -45,8 +47,23 @@ fn Audit.read(edit self, position: Position) {
   @check(outcome)
 }
 
+fn Audit.deliver(edit self, id: MessageId) {
+  position = @chain.network.in_flight[id].to
+  @check(@chain.deliver(id))
+  while @chain.has_reply(position) {
+    outcome = @chain.release(position)
+    if outcome is :sent(_) {
+      expect not @chain.nodes[position].pending.is_empty()
+      @asked_again += 1
+    }
+
+    @check(outcome)
+  }
+}
+
 fn Audit.check(edit self, outcome: Outcome) {
   @commits.add(@chain.committed())
+  if not @chain.lobbies.is_empty() { @check_questions() }
   match outcome {
     :sent(id) => expect @chain.network.in_flight.has(id)
     :answered(answer) => @check_answer(answer)
@@ -58,6 +75,16 @@ fn Audit.check(edit self, outcome: Outcome) {
       expect @open_edits.swap_remove(number) and not @commits.has(number)
       @dropped += 1
     }
+    :joined => @joined += 1
+  }
+}
+
+// No node has two questions out.
+fn Audit.check_questions(self) {
+  var askers = Set<Position>()
+  for _, envelope in @chain.network.in_flight {
+    if envelope.message is :question(_, asker) { expect askers.add(asker) }
+    if envelope.message is :reply(_, _) { expect askers.add(envelope.to) }
   }
 }
 
@@ -86,13 +113,14 @@ fn Audit.settle(edit self) {
 }
 
 test "every rule holds, whatever happens in whatever order" (length: Length, steps: List<Step>) {
-  var audit = Audit { chain: Chain(length) }
+  var audit = Audit { chain: Chain(length, share_questions: each(false, true)) }
   for step in steps { audit.step(step) }
   audit.settle()
 }
 
 test "every rule holds in long runs, which reach the rare races" {
-  var rng = random.new(each(0..10)), audit = Audit { chain: Chain(each(3, 5)) }
+  share_questions = each(false, true)
+  var rng = random.new(each(0..10)), audit = Audit { chain: Chain(each(3, 5), share_questions) }
   for _ in 0..3000 {
     choice = u8(rng.below(256))
     audit.step(match rng.below(20) {
@@ -105,6 +133,7 @@ test "every rule holds in long runs, which reach the rare races" {
 
   audit.settle()
   expect audit.newer_than_named > 0 and audit.dropped > 0
+  expect (audit.joined > 0) == share_questions and (audit.asked_again > 0) == share_questions
 }
 
 // Tries every order of the messages in flight and the remaining edits and reads.
@@ -127,4 +156,10 @@ fn explore(audit: Audit, edits: Int, reads: Int) {
 test "every rule holds in every small run on three nodes" {
   (edits, reads) = each((1, 2), (2, 1))
   explore(Audit { chain: Chain(3) }, edits, reads)
+}
+
+// It takes three reads for one to see an edit, and a later one to share an older reply.
+test "every rule holds in every small run in which reads share questions" {
+  (length, edits, reads) = each((2, 1, 3), (3, 1, 2), (3, 2, 1))
+  explore(Audit { chain: Chain(length, share_questions: true) }, edits, reads)
 }

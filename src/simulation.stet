@@ -324,7 +324,7 @@ fn Simulation.follow(edit self, id: StoryId, position: Position, take outcome: O
       @note_answer(read, answer)
     }
     :acknowledged(number) => story.edits[number - 1].acknowledged = @now
-    :dropped(_) => {}
+    :dropped(_) | :joined => {}
   }
 }
 
