@@ -1,4 +1,4 @@
-// anylink [--seed N] [--tail-only] [SCRIPT]
+// anylink [--seed N] [--tail-only] [--share-questions] [SCRIPT]
 //
 // Plays a script of edits and reads on a simulated replication chain, and prints a report.
 import cli
@@ -10,9 +10,10 @@ import ./simulation
 
 // Simulates a newsroom's replication chain, in which every node serves readers.
 data Options {
-  file: cli.File?,  // the script to play, or else standard input
-  seed: Int = 1,    // picks the travel times, if the latency is a range
-  tail_only: Bool,  // sends every reader straight to the tail
+  file: cli.File?,        // the script to play, or else standard input
+  seed: Int = 1,          // picks the travel times, if the latency is a range
+  tail_only: Bool,        // sends every reader straight to the tail
+  share_questions: Bool,  // lets a node's waiting readers share one question
 }
 
 Options is cli.Cli { file as "SCRIPT" }
@@ -33,7 +34,8 @@ fn main() -> u8 {
     return report_error(1, "{place}{e.reason}")
   }
 
-  output = report.render(simulation.run(plan, options.seed, options.tail_only))
+  finished = simulation.run(plan, options.seed, options.tail_only, options.share_questions)
+  output = report.render(finished)
   io.with_stdout(print => print(output)) catch e {
     return report_error(3, "the output is incomplete: {e}")
   }

@@ -40,6 +40,7 @@ type Row = List<Text>
 pub type Model {
   plan: Plan,
   tail_only: Bool,
+  shares: Bool,
   rng: random.Rng,
   now: Int = 0,
   due: List<(Int, Due)> = [],  // in the order in which they were scheduled
@@ -55,12 +56,18 @@ pub type Model {
   pub readonly commit_times: Map<(Story, Int), Int> = Map(),
   ack_times: Map<(Story, Int), Int> = Map(),
   visits: List<Visit> = [],
+
+  // For each shared question that's out: its reads, and the version that each needs the node to
+  // have committed. A read that was there when it was sent needs none.
+  out: Map<(Story, Int), List<(Int, Int)>> = Map(),
+  pub readonly second_waits: Int = 0,  // how often a read had to wait for another reply
+
   arrived: List<Letter> = [],
   shown: List<Row> = [],
 }
 
-pub fn Model.new(plan: Plan, seed: Int, tail_only: Bool = false) -> Model {
-  var model = Model { plan, tail_only, rng: random.new(seed) }
+pub fn Model.new(plan: Plan, seed: Int, tail_only: Bool = false, shares: Bool = false) -> Model {
+  var model = Model { plan, tail_only, shares, rng: random.new(seed) }
   for place, (time, line) in plan.lines {
     while model.due.any(((at, _)) => at <= time) { model.take_next() }
     model.now = time
@@ -145,8 +152,11 @@ fn Model.handle(edit self, job: Int) {
     @post(Letter { story, kind: :replies, to: node, number: named, read })
   } else if @versions(story, node).size == 1 {
     @answer(read, none)
+  } else if @out.has((story, node)) {
+    newest = @versions(story, node).max() else panic("a node holds a version")
+    @out[(story, node)].push((read, newest))
   } else {
-    @post(Letter { story, kind: :questions, to: @tail(), read })
+    @ask(story, node, [read])
   }
 }
 
@@ -172,9 +182,25 @@ fn Model.arrive(edit self, letter: Letter) {
     :questions => @line_up(to, read, true, @question_cost)
     :replies => {
       @learn(story, to, number)
-      @answer(read, number)
+      if @shares { @share(story, to, number) } else { @answer(read, number) }
     }
   }
+}
+
+fn Model.ask(edit self, story: Story, node: Int, reads: [Int]) {
+  if @shares { @out[(story, node)] = reads.map(read => (read, 0)) }
+  @post(Letter { story, kind: :questions, to: @tail(), read: reads[0] })
+}
+
+fn Model.share(edit self, story: Story, node: Int, named: Int) {
+  waiting = @out.swap_remove((story, node)) else panic("a reply has a question")
+  var left = List<Int>()
+  for (read, needed) in waiting {
+    if @versions(story, node)[1..].has(needed) { left.push(read) } else { @answer(read, named) }
+  }
+
+  @second_waits += left.size
+  if not left.is_empty() { @ask(story, node, left) }
 }
 
 fn Model.update(edit self, story: Story, node: Int, number: Int) {

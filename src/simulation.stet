@@ -90,6 +90,7 @@ pub type Simulation {
 
   costs: Costs = Costs(),
   tail_only: Bool,  // whether every reader goes to the tail
+  share_questions: Bool,
   links: Links,
   story_ids: Map<Text, StoryId> = Map(),
   edited: List<StoryId> = [],  // leaves out the stories that were only read
@@ -99,7 +100,12 @@ pub type Simulation {
 }
 
 // Runs the whole script, and goes on until every message has arrived and every queue is empty.
-pub fn run(script: Script, seed: Int, tail_only: Bool = false) -> Simulation {
+pub fn run(
+  script: Script,
+  seed: Int,
+  tail_only: Bool = false,
+  share_questions: Bool = false,
+) -> Simulation {
   claim every story in result.stories { story.chain.network.in_flight.is_empty() }
   claim every story in result.stories { story.open_reads.is_empty() and story.has_converged() }
   claim every queue in result.queues { queue.waiting.is_empty() }
@@ -110,7 +116,16 @@ pub fn run(script: Script, seed: Int, tail_only: Bool = false) -> Simulation {
   timed_nodes = if script.has_costs() { script.nodes.size } else { 0 }
   queues = List.filled(timed_nodes, Queue<Job>())
   read_times = List.filled(timed_nodes, Durations())
-  var simulation = Simulation { names: script.nodes, loads, queues, read_times, tail_only, links }
+  var simulation = Simulation {
+    names: script.nodes,
+    loads,
+    queues,
+    read_times,
+    tail_only,
+    share_questions,
+    links,
+  }
+
   for event in script.events {
     invariant simulation.forgets_nothing() and simulation.unaccounted() == 0
 
@@ -180,7 +195,7 @@ fn Simulation.story_id(edit self, name: Str) -> StoryId {
 
   id = @stories.size
   @story_ids[name] = id
-  @stories.push(Story { name, chain: Chain(@names.size) })
+  @stories.push(Story { name, chain: Chain(@names.size, @share_questions) })
   id
 }
 
@@ -303,6 +318,9 @@ fn Simulation.deliver(edit self, id: StoryId, message: MessageId) {
   @loads[position].messages_received += 1
   if envelope.message is :question(_, _) { @loads[position].questions_answered += 1 }
   @follow(id, position, chain.deliver(message))
+  while @stories[id].chain.has_reply(position) {
+    @follow(id, position, @stories[id].chain.release(position))
+  }
 }
 
 // Records what a node has just done, and schedules the arrival of any message that it sent.

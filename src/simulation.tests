@@ -2,7 +2,9 @@ import tasks
 import ./drawn { Draft, Plan, busy_draft, costly_draft }
 import ./model { Model }
 
-fn play(text: Str, seed: Int = 1) -> Simulation { run(script.parse(text), seed) }
+fn play(text: Str, seed: Int = 1, shares: Bool = false) -> Simulation {
+  run(script.parse(text), seed, share_questions: shares)
+}
 
 // Each answer as (started, ended, version, the number that the tail named).
 fn Simulation.timings(self) -> List<(Time, Time, Int, Int?)> {
@@ -171,6 +173,41 @@ test "a waiting job counts as scheduled when it arrived, and not when it reached
   expect simulation.timings() == [(10, 15, 0, none), (10, 20, version, none)]
 }
 
+// The tail names v1 at 111, and commits the takedown at 115. The reply arrives at 121.
+test "a read doesn't share a reply that's older than what another reader has seen" {
+  simulation = play(
+    """
+      chain a b
+      0   publish s Libel
+      100 delay updates to b by 5
+      100 takedown s
+      101 read s at a
+      116 read s at b
+      117 read s at a
+      """,
+    shares: true,
+  )
+  expect simulation.timings() == [(116, 116, 2, none), (101, 121, 1, 1), (117, 141, 2, 2)]
+  expect simulation.loads[1].questions_answered == 2
+}
+
+// Until 121, the first node sees just what it does above, so it has to do the same.
+test "a read waits for a second reply if its node can't rule that out, and never for a third" {
+  simulation = play(
+    """
+      chain a b
+      0   publish s Libel
+      100 delay updates to b by 500
+      100 takedown s
+      101 read s at a
+      117 read s at a
+      122 read s at a
+      """,
+    shares: true,
+  )
+  expect simulation.timings() == [(101, 121, 1, 1), (117, 141, 1, 1), (122, 161, 1, 1)]
+}
+
 // The cases are a long chain, listed readers, and crowds whose answers are direct, named by the
 // tail and newer than named. The limits leave plenty of room, unless the 5 MB are copied each time.
 test "a story's length doesn't add to the cost of each hop or read" {
@@ -202,24 +239,24 @@ test "a show takes no time over stories that were only read" {
 }
 
 test "by the clock, no answer is stale, early or altered" (draft: Draft, seed: Int) {
-  audit(draft.plan(), seed)
+  audit(draft.plan(), seed, shares: each(false, true))
 }
 
 test "no answer to a long, busy script is stale, early or altered" {
   seed = each(0..30)
-  audit(busy_draft(seed).plan(), seed)
+  audit(busy_draft(seed).plan(), seed, shares: each(false, true))
 }
 
 test "no answer is stale, early or altered by waiting in a queue" {
   seed = each(0..20)
-  audit(costly_draft(seed).plan(), seed)
+  audit(costly_draft(seed).plan(), seed, shares: each(false, true))
 }
 
 // The texts come from the plan and the commit times from the model, so the simulation isn't judged
 // by its own records.
-fn audit(plan: Plan, seed: Int) {
-  simulation = play(plan.script, seed)
-  expected = Model(plan, seed)
+fn audit(plan: Plan, seed: Int, shares: Bool) {
+  simulation = play(plan.script, seed, shares)
+  expected = Model(plan, seed, shares: shares)
   commits = expected.commit_times
   reads = plan.lines.sum(((_, line)) => match line {
     :read(_, _) => 1
@@ -241,14 +278,15 @@ fn audit(plan: Plan, seed: Int) {
   }
 
   // A crowd doesn't record when its reads ended, but a question and its reply can't take longer.
-  // Without costs, there's no wait.
+  // Without costs, there's no wait. A read that shares may have to wait for two replies.
   wait = expected.longest_wait()
   longest_delay = plan.lines.map(((_, line)) => if line is :delay(_, _, ms) { ms } else { 0 }).max()
   round_trip = 2 * (plan.most + (longest_delay else 0)) + wait
+  asking = if shares { 2 * round_trip } else { round_trip }
   for (id, crowd) in simulation.crowds {
     story = simulation.drawn_story(id)
     for number, tally in crowd.tallies {
-      first_end = tally.first_start + wait + if tally.asked > 0 { round_trip } else { 0 }
+      first_end = tally.first_start + wait + if tally.asked > 0 { asking } else { 0 }
       expect tally.content == as_written(plan, story, number)
       expect not is_replaced(commits, story, number, tally.last_start)
       expect is_committed(commits, story, number, first_end)
