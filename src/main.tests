@@ -621,3 +621,330 @@ test "any cost line brings the table of waits, but only reads bring the last lin
     expect run_command("", input: late_cost).stdout.ends_with("and the slowest 20 ms.\n")
   })
 }
+
+const three_waiting = """
+  chain london paris oslo
+  0 publish quake Quake kills 40
+  100 correct quake Quake injures 40
+  112 read quake at london
+  115 read quake at london
+  119 read quake at london
+  133 read quake at london
+  """
+
+test "reads that wait at one node share a question" with scenarios {
+  expected = """
+    Edits
+    story  version  sent  committed  acknowledged  text
+    quake  v1          0         20            40  "Quake kills 40"
+    quake  v2        100        120           140  "Quake injures 40"
+
+    Answers
+    start  end  node    story  version  how            text
+      112  132  london  quake  v2       tail named v2  "Quake injures 40"
+      115  132  london  quake  v2       tail named v2  "Quake injures 40"
+      119  132  london  quake  v2       tail named v2  "Quake injures 40"
+      133  133  london  quake  v2       direct         "Quake injures 40"
+
+    Retained versions
+    time  story  node    committed  pending
+     140  quake  london  v2         -
+     140  quake  paris   v2         -
+     140  quake  oslo    v2         -
+
+    Load
+    node    reads  direct  asked tail  questions  messages  most versions
+    london      4       1           3          0         3              2
+    paris       0       0           0          0         4              2
+    oslo        0       0           0          1         3              1
+
+    The tail served 0 of 4 reads, and answered 1 question.
+
+    """
+  with_tool(() => {
+    expect run_command("--share-questions", input: three_waiting)
+      == CommandResult { stdout: expected }
+  })
+}
+
+test "without --share-questions, each of those reads asks for itself" with scenarios {
+  expected = """
+    Edits
+    story  version  sent  committed  acknowledged  text
+    quake  v1          0         20            40  "Quake kills 40"
+    quake  v2        100        120           140  "Quake injures 40"
+
+    Answers
+    start  end  node    story  version  how            text
+      112  132  london  quake  v2       tail named v2  "Quake injures 40"
+      115  135  london  quake  v2       tail named v2  "Quake injures 40"
+      119  139  london  quake  v2       tail named v2  "Quake injures 40"
+      133  133  london  quake  v2       direct         "Quake injures 40"
+
+    Retained versions
+    time  story  node    committed  pending
+     140  quake  london  v2         -
+     140  quake  paris   v2         -
+     140  quake  oslo    v2         -
+
+    Load
+    node    reads  direct  asked tail  questions  messages  most versions
+    london      4       1           3          0         5              2
+    paris       0       0           0          0         4              2
+    oslo        0       0           0          3         5              1
+
+    The tail served 0 of 4 reads, and answered 3 questions.
+
+    """
+  with_tool(() => {
+    expect run_command("", input: three_waiting) == CommandResult { stdout: expected }
+  })
+}
+
+test "--share-questions changes nothing with --tail-only" with scenarios {
+  expected = """
+    Edits
+    story  version  sent  committed  acknowledged  text
+    quake  v1          0         20            40  "Quake kills 40"
+    quake  v2        100        120           140  "Quake injures 40"
+
+    Answers
+    start  end  node  story  version  how     text
+      112  112  oslo  quake  v1       direct  "Quake kills 40"
+      115  115  oslo  quake  v1       direct  "Quake kills 40"
+      119  119  oslo  quake  v1       direct  "Quake kills 40"
+      133  133  oslo  quake  v2       direct  "Quake injures 40"
+
+    Retained versions
+    time  story  node    committed  pending
+     140  quake  london  v2         -
+     140  quake  paris   v2         -
+     140  quake  oslo    v2         -
+
+    Load
+    node    reads  direct  asked tail  questions  messages  most versions
+    london      0       0           0          0         2              2
+    paris       0       0           0          0         4              2
+    oslo        4       4           0          0         2              1
+
+    The tail served 4 of 4 reads, and answered 0 questions.
+
+    """
+  with_tool(() => {
+    expect run_command("--share-questions --tail-only", input: three_waiting)
+      == CommandResult { stdout: expected }
+  })
+}
+
+test "nodes don't share questions with each other, and neither do stories" with scenarios {
+  input = """
+    chain london paris oslo
+    0 delay acks to paris by 200
+    0 publish quake Quake kills 40
+    0 publish flood River rises
+    30 read quake at london
+    30 read flood at london
+    31 read quake at paris
+    35 read flood at london
+    36 read quake at paris
+    37 read quake at london
+    """
+  expected = """
+    Edits
+    story  version  sent  committed  acknowledged  text
+    quake  v1          0         20           240  "Quake kills 40"
+    flood  v1          0         20           240  "River rises"
+
+    Answers
+    start  end  node    story  version  how            text
+       30   50  london  quake  v1       tail named v1  "Quake kills 40"
+       30   50  london  flood  v1       tail named v1  "River rises"
+       31   51  paris   quake  v1       tail named v1  "Quake kills 40"
+       35   50  london  flood  v1       tail named v1  "River rises"
+       36   51  paris   quake  v1       tail named v1  "Quake kills 40"
+       37   50  london  quake  v1       tail named v1  "Quake kills 40"
+
+    Retained versions
+    time  story  node    committed  pending
+     240  quake  london  v1         -
+     240  quake  paris   v1         -
+     240  quake  oslo    v1         -
+     240  flood  london  v1         -
+     240  flood  paris   v1         -
+     240  flood  oslo    v1         -
+
+    Load
+    node    reads  direct  asked tail  questions  messages  most versions
+    london      4       0           4          0         4              2
+    paris       2       0           2          0         5              2
+    oslo        0       0           0          3         5              1
+
+    The tail served 0 of 6 reads, and answered 3 questions.
+
+    """
+  with_tool(() => {
+    expect run_command("--share-questions", input: input) == CommandResult { stdout: expected }
+  })
+}
+
+test "once a reply is in, the node is free to ask again" with scenarios {
+  input = """
+    chain london oslo
+    0 publish quake Quake kills 40
+    100 delay updates to oslo by 50
+    100 delay acks to london by 100
+    100 takedown quake
+    101 read quake at london
+    165 read quake at london
+    170 read quake at london
+    """
+  expected = """
+    Edits
+    story  version  sent  committed  acknowledged  text
+    quake  v1          0         10            20  "Quake kills 40"
+    quake  v2        100        160           270  (taken down)
+
+    Answers
+    start  end  node    story  version  how            text
+      101  121  london  quake  v1       tail named v1  "Quake kills 40"
+      165  185  london  quake  v2       tail named v2  (taken down)
+      170  185  london  quake  v2       tail named v2  (taken down)
+
+    Retained versions
+    time  story  node    committed  pending
+     270  quake  london  v2         -
+     270  quake  oslo    v2         -
+
+    Load
+    node    reads  direct  asked tail  questions  messages  most versions
+    london      3       0           3          0         4              2
+    oslo        0       0           0          2         4              1
+
+    The tail served 0 of 3 reads, and answered 2 questions.
+
+    """
+  with_tool(() => {
+    expect run_command("--share-questions", input: input) == CommandResult { stdout: expected }
+  })
+}
+
+test "an ack doesn't release the reads that wait, but a new one is answered directly"
+    with scenarios {
+  input = """
+    chain london oslo
+    0 delay replies to london by 100
+    0 publish quake Quake kills 40
+    1 read quake at london
+    5 read quake at london
+    30 correct quake Quake injures 40
+    60 read quake at london
+    """
+  expected = """
+    Edits
+    story  version  sent  committed  acknowledged  text
+    quake  v1          0         10            20  "Quake kills 40"
+    quake  v2         30         40            50  "Quake injures 40"
+
+    Answers
+    start  end  node    story  version  how                       text
+        1  121  london  quake  v2       tail named v1, discarded  "Quake injures 40"
+        5  121  london  quake  v2       tail named v1, discarded  "Quake injures 40"
+       60   60  london  quake  v2       direct                    "Quake injures 40"
+
+    Retained versions
+    time  story  node    committed  pending
+     121  quake  london  v2         -
+     121  quake  oslo    v2         -
+
+    Load
+    node    reads  direct  asked tail  questions  messages  most versions
+    london      3       1           2          0         3              2
+    oslo        0       0           0          1         3              1
+
+    The tail served 0 of 3 reads, and answered 1 question.
+
+    """
+  with_tool(() => {
+    expect run_command("--share-questions", input: input) == CommandResult { stdout: expected }
+  })
+}
+
+test "the tail pays once for a shared question, which is out while it's in the queue"
+    with scenarios {
+  input = """
+    chain london paris oslo
+    0 cost reads 400
+    0 cost questions 15000
+    0 delay acks to paris by 500
+    0 publish quake Quake kills 40
+    30 crowd quake 90 over 30
+    """
+  expected = """
+    Edits
+    story  version  sent  committed  acknowledged  text
+    quake  v1          0         20           540  "Quake kills 40"
+
+    Crowds
+    crowd  story  version  reads  asked tail  started  text
+       30  quake  v1          90          60  30..59   "Quake kills 40"
+
+    Retained versions
+    time  story  node    committed  pending
+     540  quake  london  v1         -
+     540  quake  paris   v1         -
+     540  quake  oslo    v1         -
+
+    Load
+    node    reads  direct  asked tail  questions  messages  most versions
+    london     30       0          30          0         2              2
+    paris      30       0          30          0         3              2
+    oslo       30      30           0          2         3              1
+
+    Waits
+    node    busy  longest queue  median  99%  slowest
+    london    12              0      20   35       35
+    paris     12              0      35   50       50
+    oslo      42             21      21   30       30
+
+    The tail served 30 of 90 reads, and answered 2 questions.
+    Half of the reads took at most 25 ms, 99% at most 50 ms, and the slowest 50 ms.
+
+    """
+  with_tool(() => {
+    expect run_command("--share-questions", input: input) == CommandResult { stdout: expected }
+  })
+}
+
+test "a whole crowd can share one reply" with scenarios {
+  input = """
+    chain london oslo
+    0 delay acks to london by 1000
+    0 publish quake Quake kills 40
+    20 crowd quake 400000 over 10
+    """
+  expected = """
+    Edits
+    story  version  sent  committed  acknowledged  text
+    quake  v1          0         10          1020  "Quake kills 40"
+
+    Crowds
+    crowd  story  version    reads  asked tail  started  text
+       20  quake  v1       400,000     200,000  20..29   "Quake kills 40"
+
+    Retained versions
+    time  story  node    committed  pending
+    1020  quake  london  v1         -
+    1020  quake  oslo    v1         -
+
+    Load
+    node      reads   direct  asked tail  questions  messages  most versions
+    london  200,000        0     200,000          0         2              2
+    oslo    200,000  200,000           0          1         2              1
+
+    The tail served 200,000 of 400,000 reads, and answered 1 question.
+
+    """
+  with_tool(() => {
+    expect run_command("--share-questions", input: input) == CommandResult { stdout: expected }
+  })
+}
