@@ -57,3 +57,15 @@ expect_line 'b 1000000 1,000,000 0 0 0'
   echo '0 crowd s 100000 over 0'
 } | timeout 20 "$PROGRAM" > out
 expect_line 'Half of the reads took at most 1000 ms, 99% at most 1000 ms, and the slowest 1000 ms\.'
+
+# A million readers share one reply.
+printf 'chain a b\n0 publish s Text\n0 crowd s 2000000 over 5\n' |
+  timeout 20 "$PROGRAM" --share-questions > out
+expect_line 'a 1,000,000 0 1,000,000 0 2 2'
+expect_line 'b 1,000,000 1,000,000 0 1 2 1'
+
+# A million wait for a second reply, since the first doesn't name the version that's pending.
+printf 'chain a b\n0 delay updates to b by 1000\n0 publish s Text\n0 crowd s 2000000 over 5\n' |
+  timeout 20 "$PROGRAM" --share-questions > out
+expect_line 'a 1,000,000 0 1,000,000 0 3 2'
+expect_line 'b 1,000,000 1,000,000 0 2 3 1'
