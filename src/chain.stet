@@ -128,14 +128,11 @@ pub fn Chain.start_read(edit self, position: Position) -> Outcome {
   @history = proof_only(@history.with_read(@next_read, tail_version(@nodes)))
   read = @next_read
   @next_read += 1
-  outcome = if @lobbies.is_empty() {
-    @network.carry(@nodes[position].start_read(read))
-  } else if @lobbies[position].start_read(@nodes[position], read) is some(action) {
-    @network.carry(action)
-  } else {
-    Outcome.joined
-  }
-
+  action = @nodes[position].start_read(read)
+  joins = action is :send(_)
+    and not @lobbies.is_empty()
+    and @lobbies[position].join(@nodes[position], read)
+  outcome = if joins { Outcome.joined } else { @network.carry(action) }
   @history = proof_only(recorded(@history, outcome, @nodes))
   outcome
 }

@@ -23,18 +23,16 @@ pub type Lobby {
 
 pub fn Lobby.new() -> Lobby { Lobby {} }
 
-// Does as the node would alone, but returns none if the read waits for a question that's out.
+// Takes a read for which the node is about to ask the tail. Returns true if it waits here instead.
 // Reads have to be numbered in the order in which they're handled.
-pub fn Lobby.start_read(edit self, node: Node, read: ReadId) -> Action? {
-  if node.pending.is_empty() { return node.start_read(read) }
-
+pub fn Lobby.join(edit self, node: Node, read: ReadId) -> Bool {
   if @stage is :idle {
     @stage = :asking
-    return node.start_read(read)
+    return false
   }
 
   @sharers.push_back(Sharer { read, newest: node.newest() })
-  none
+  true
 }
 
 // Notes a reply that the node has just received.

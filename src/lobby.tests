@@ -5,7 +5,11 @@ type Head { node: Node = Node(0, 1), lobby: Lobby = Lobby() }
 
 fn Head.write(edit self) { _ = @node.submit(:taken_down) }
 
-fn Head.read(edit self, read: ReadId) -> Action? { @lobby.start_read(@node, read) }
+// Returns none if the read waits in the lobby.
+fn Head.read(edit self, read: ReadId) -> Action? {
+  action = @node.start_read(read)
+  if action is :send(_) and @lobby.join(@node, read) { none } else { action }
+}
 
 // Returns all that the node does when this reply arrives.
 fn Head.reply(edit self, read: ReadId, named: VersionNumber) -> List<Action> {

@@ -318,6 +318,11 @@ fn Simulation.deliver(edit self, id: StoryId, message: MessageId) {
   @loads[position].messages_received += 1
   if envelope.message is :question(_, _) { @loads[position].questions_answered += 1 }
   @follow(id, position, chain.deliver(message))
+  if @share_questions { @share_reply(id, position) }
+}
+
+// Serves the reads that were waiting, if this node has just had their reply.
+fn Simulation.share_reply(edit self, id: StoryId, position: Position) {
   while @stories[id].chain.has_reply(position) {
     @follow(id, position, @stories[id].chain.release(position))
   }
