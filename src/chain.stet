@@ -163,8 +163,10 @@ pub fn Chain.deliver(edit self, id: MessageId) -> Outcome {
 
   Envelope { to, message } =
     @network.in_flight.swap_remove(id) else panic("a message is only delivered once")
-  if not @lobbies.is_empty() and message is :reply(read, named) { @lobbies[to].hear(read, named) }
   action = @nodes[to].receive(message)
+  if action is :answer(Answer { read, named: some(named), .. }) and not @lobbies.is_empty() {
+    @lobbies[to].hear(read, named)
+  }
 
   // The messages that are still in flight stay true, and so is any new one. Without these steps,
   // the search is close to its limit.
