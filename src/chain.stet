@@ -52,6 +52,9 @@ pub type Chain {
     can_receive(envelope.to, @nodes.size - 1, kind_of(envelope.message))
   }
 
+  // If reads share questions, no node has two out.
+  claim every position in 0..@lobbies.size { @network.questions_out(position) <= 1 }
+
   // The rest say why.
   claim @nodes.size > 0 and @history.commits.has(0)
   claim every position, each in @nodes {
@@ -64,17 +67,24 @@ pub type Chain {
   }
   claim every _, envelope in @network.in_flight { is_truthful(envelope, @nodes, @history) }
   claim every floor in @history.floors { floor <= tail_version(@nodes) }
-  claim @history.respects_floors()
+  claim @history.respects_floors() and @history.floors_only_rise()
   claim every read: ReadId {
-    @history.answer_count(read) + @network.messages_about(read) == Int(read < @next_read)
+    @history.answer_count(read) + @network.messages_about(read) + sharer_count(@lobbies, read)
+      == Int(read < @next_read)
   }
   claim every position in 1..@nodes.size { is_catching_up(@nodes, position, @network) }
   claim every position in 0..@nodes.size { will_hear_of_commit(@nodes, position, @network) }
+  claim @lobbies.is_empty() or @lobbies.size == @nodes.size
+  claim every position, each in @lobbies {
+    @network.questions_out(position) == Int(each.stage is :asking)
+  }
+  claim every position, each in @lobbies { is_safe_to_share(each, @nodes[position], @history) }
 
 pub fn Chain.new(length: Size, share_questions: Bool = false) -> Chain {
   require length > 0
   claim result.nodes.size == length and result.network.in_flight.is_empty()
   claim result.written() == [:unpublished]
+  claim result.lobbies.size == (if share_questions { length } else { 0 }) and result.owes_only(none)
 
   Chain {
     nodes: List.filled_by(length, position => Node(position, length - 1)),
@@ -95,6 +105,7 @@ pub fn Chain.submit(edit self, take content: Content) -> Outcome {
   }
 
   claim @network.only_adds(old @network, result)
+  claim if (old self).owes_only(none) { @owes_only(none) }
 
   @history = proof_only(@history.with_edit(content))
   outcome = @network.carry(@nodes[0].submit(content))
@@ -116,6 +127,15 @@ pub fn Chain.start_read(edit self, position: Position) -> Outcome {
   }
 
   claim @network.only_adds(old @network, result)
+  claim if (old self).owes_only(none) { @owes_only(none) }
+
+  // A read waits without asking just when its node already has a question out.
+  claim if (old self).owes_only(none) {
+    (result is :joined)
+      == (not @lobbies.is_empty()
+        and not @nodes[position].pending.is_empty()
+        and (old @network).questions_out(position) > 0)
+  }
 
   // A node with nothing pending answers at once, and what it serves is the tail's version.
   claim (result is :answered(_)) == @nodes[position].pending.is_empty()
@@ -148,6 +168,9 @@ pub fn Chain.deliver(edit self, id: MessageId) -> Outcome {
   }
 
   claim @network.only_adds(old @network, result) and not @network.in_flight.has(id)
+  claim if (old self).owes_only(none) and (old @network.in_flight).get(id) is some(envelope) {
+    @owes_only(envelope.to)
+  }
 
   // A node answers with the version that the tail named, unless it has since committed a newer one.
   claim if (old @network.in_flight).get(id) is some(envelope)
@@ -195,17 +218,41 @@ pub fn Chain.has_reply(self, position: Position) -> Bool {
 // Answers one of those reads, or asks the tail again for all that are left.
 pub fn Chain.release(edit self, position: Position) -> Outcome {
   require @has_reply(position)
+  claim @history == recorded(old @history, result, @nodes)
+
+  // The simulation relies on these to keep track of edits, reads and messages.
+  claim @written() == (old self).written()
+  claim every read: ReadId {
+    if (old self).is_waiting(read) { @is_waiting(read) or answers(result, read) }
+  }
+
+  claim @network.only_adds(old @network, result)
+  claim if (old self).owes_only(position) { @owes_only(position) }
+
+  // A read that shares a reply gets the version that it named, unless the node has committed a
+  // newer one. The node only asks again while it holds a pending version.
+  claim match result {
+    :answered(answer) => (old @lobbies)[position].stage is :replied(_, named)
+      and answer.named == named
+      and answer.version.number == max(named, @nodes[position].committed.number)
+    :sent(_) => not @nodes[position].pending.is_empty()
+    else => false
+  }
+
+  claim 0 <= @hops_left() < (old self).hops_left()
 
   outcome = @network.carry(@lobbies[position].release(@nodes[position]))
   @history = proof_only(recorded(@history, outcome, @nodes))
   outcome
 }
 
-// No read is answered twice, and when all the messages have arrived, each has been answered.
+// No read is answered twice, and when all the messages have arrived and every reply has been
+// shared, each has been answered.
 pub proof fn Chain.answers_each_read_once(self) {
   claim every read: ReadId { @history.answer_count(read) <= 1 }
-  claim if @network.in_flight.is_empty() {
+  claim if @network.in_flight.is_empty() and @owes_only(none) {
     every read: ReadId { @history.answer_count(read) == Int(read < @next_read) }
+      and every read: ReadId { not @is_waiting(read) }
   }
 }
 
@@ -255,9 +302,11 @@ pub spec fn Network.only_adds(self, before: Network, outcome: Outcome) -> Bool {
   every id, _ in @in_flight { before.in_flight.has(id) or outcome == :sent(id) }
 }
 
-// Returns the most deliveries that the messages in flight can lead to, counting their own.
+// Returns the most deliveries and releases that the messages in flight and the reads in the lobbies
+// can lead to. Such a read may be released as a question, which then gets a reply.
 spec fn Chain.hops_left(self) -> Int {
   @network.in_flight.values().sum(envelope => hops_from(envelope, @nodes.size))
+    + 3 * @lobbies.sum(each => each.sharers.size)
 }
 
 spec fn hops_from(envelope: Envelope, length: Int) -> Int {
@@ -269,13 +318,38 @@ spec fn hops_from(envelope: Envelope, length: Int) -> Int {
   }
 }
 
-pub spec fn Chain.is_waiting(self, read: ReadId) -> Bool { @network.messages_about(read) > 0 }
+pub spec fn Chain.is_waiting(self, read: ReadId) -> Bool {
+  @network.messages_about(read) + sharer_count(@lobbies, read) > 0
+}
+
+// Whether no node but this one has a reply left to share.
+pub spec fn Chain.owes_only(self, except: Position?) -> Bool {
+  every position, each in @lobbies { except == position or each.stage is not :replied(_, _) }
+}
+
+spec fn sharer_count(lobbies: [Lobby], read: ReadId) -> Int {
+  lobbies.sum(each => each.count_of(read))
+}
+
+// A question is out until its reply arrives.
+spec fn Network.questions_out(self, position: Int) -> Int {
+  @in_flight.values().count(envelope => is_asked_by(envelope, position))
+}
+
+spec fn is_asked_by(envelope: Envelope, position: Int) -> Bool {
+  match envelope.message {
+    :question(_, asker) => asker == position
+    :reply(_, _) => envelope.to == position
+    :update(_) | :ack(_) => false
+  }
+}
 
 pub spec fn answers(outcome: Outcome, read: ReadId) -> Bool {
   outcome is :answered(answer) and answer.read == read
 }
 
-// A read that's waiting has one message in flight, which is its question or its reply.
+// A read that's waiting is in a lobby, or has one message in flight, which is its question or its
+// reply.
 spec fn Network.messages_about(self, read: ReadId) -> Int {
   @in_flight.values().count(envelope => is_about(envelope, read))
 }
@@ -292,6 +366,17 @@ spec fn is_sound(node: Node, history: History) -> Bool {
     and (every version in node.pending.items() { history.was_written(version) })
     and every number: Int {
       if history.commits.has(number) { node.covers(number) }
+    }
+}
+
+// The version that a read in a lobby noted is new enough for it. So is the one that a reply named,
+// for the read that it was sent for, and the node has committed that or a newer one.
+spec fn is_safe_to_share(waiting: Lobby, node: Node, history: History) -> Bool {
+  (every sharer in waiting.sharers.items() {
+    history.is_fresh(sharer.read, sharer.newest) and node.covers(sharer.newest)
+  })
+    and if waiting.stage is :replied(read, named) {
+      history.is_fresh(read, named) and named <= node.committed.number
     }
 }
 

@@ -76,6 +76,13 @@ pub spec fn History.is_fresh(self, read: ReadId, number: Int) -> Bool {
   read < @floors.size and @floors[read] <= number
 }
 
+// So a version that's new enough for one read is new enough for all that started before it.
+pub spec fn History.floors_only_rise(self) -> Bool {
+  every read, floor in @floors {
+    every earlier in 0..read { @floors[earlier] <= floor }
+  }
+}
+
 // A read's floor is at least all that was revealed before it started, and at most its answer.
 pub spec fn History.respects_floors(self) -> Bool {
   every at, event in @events {

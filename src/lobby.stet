@@ -26,6 +26,8 @@ pub fn Lobby.new() -> Lobby { Lobby {} }
 // Takes a read for which the node is about to ask the tail. Returns true if it waits here instead.
 // Reads have to be numbered in the order in which they're handled.
 pub fn Lobby.join(edit self, node: Node, read: ReadId) -> Bool {
+  claim result == (old @stage is not :idle)
+
   if @stage is :idle {
     @stage = :asking
     return false
@@ -56,4 +58,10 @@ pub fn Lobby.release(edit self, node: Node) -> Action {
   // The question is sent for the latest read, so that its reply will do for all the others.
   @stage = :asking
   node.start_read(@sharers.remove(@sharers.size - 1).read)
+}
+
+// The terms that the chain's claims use.
+
+pub spec fn Lobby.count_of(self, read: ReadId) -> Int {
+  @sharers.items().count(sharer => sharer.read == read)
 }
