@@ -99,6 +99,7 @@ pub fn Chain.submit(edit self, take content: Content) -> Outcome {
   claim @history == recorded((old @history).with_edit(old content), result, @nodes)
 
   // The simulation relies on these to keep track of edits, reads and messages.
+  claim @lobbies.size == old @lobbies.size
   claim @written() == (old self).written() + [old content]
   claim every read: ReadId {
     if (old self).is_waiting(read) { @is_waiting(read) or answers(result, read) }
@@ -119,6 +120,7 @@ pub fn Chain.start_read(edit self, position: Position) -> Outcome {
     == recorded((old @history).with_read(old @next_read, tail_version(@nodes)), result, @nodes)
 
   // The simulation relies on these to keep track of edits, reads and messages.
+  claim @lobbies.size == old @lobbies.size
   claim @written() == (old self).written()
   claim every read: ReadId {
     if (old self).is_waiting(read) or read == old @next_read {
@@ -162,6 +164,7 @@ pub fn Chain.deliver(edit self, id: MessageId) -> Outcome {
   claim @history == recorded(old @history, result, @nodes)
 
   // The simulation relies on these to keep track of edits, reads and messages.
+  claim @lobbies.size == old @lobbies.size
   claim @written() == (old self).written()
   claim every read: ReadId {
     if (old self).is_waiting(read) { @is_waiting(read) or answers(result, read) }
@@ -221,6 +224,7 @@ pub fn Chain.release(edit self, position: Position) -> Outcome {
   claim @history == recorded(old @history, result, @nodes)
 
   // The simulation relies on these to keep track of edits, reads and messages.
+  claim @lobbies.size == old @lobbies.size
   claim @written() == (old self).written()
   claim every read: ReadId {
     if (old self).is_waiting(read) { @is_waiting(read) or answers(result, read) }

@@ -98,6 +98,9 @@ pub type Simulation {
   scheduled: Size = 0,
   reads_started: Size = 0,
 }
+  claim every story in @stories {
+    story.chain.lobbies.size == if @share_questions { @names.size } else { 0 }
+  }
 
 // Runs the whole script, and goes on until every message has arrived and every queue is empty.
 pub fn run(
@@ -276,7 +279,7 @@ fn Simulation.schedule_first_job(edit self, position: Position) {
 
 fn Simulation.finish_job(edit self, position: Position) {
   claim @unaccounted() == (old self).unaccounted()
-  claim if (old self).tracks_all_but(0, none) and (old self).are_working_but(position) {
+  claim if (old self).tracks_all_but(0, none, none) and (old self).are_working_but(position) {
     @forgets_nothing()
   }
 
@@ -323,7 +326,12 @@ fn Simulation.deliver(edit self, id: StoryId, message: MessageId) {
 
 // Serves the reads that were waiting, if this node has just had their reply.
 fn Simulation.share_reply(edit self, id: StoryId, position: Position) {
+  claim @unaccounted() == (old self).unaccounted()
+  claim if (old self).is_sharing(id, none, position) { @forgets_nothing() }
+
   while @stories[id].chain.has_reply(position) {
+    invariant if (old self).is_sharing(id, none, position) { @is_sharing(id, none, position) }
+
     @follow(id, position, @stories[id].chain.release(position))
   }
 }
@@ -332,6 +340,7 @@ fn Simulation.share_reply(edit self, id: StoryId, position: Position) {
 fn Simulation.follow(edit self, id: StoryId, position: Position, take outcome: Outcome) {
   claim @unaccounted() == (old self).unaccounted()
   claim if (old self).forgets_only(id, old outcome) { @forgets_nothing() }
+  claim if (old self).is_sharing(id, old outcome, position) { @is_sharing(id, none, position) }
 
   edit story = @stories[id]
   edit load = @loads[position]
@@ -391,6 +400,9 @@ proof fn Simulation.finishes(self) {
 
   prove every story in @stories { story.chain.network.in_flight.is_empty() }
   prove every story in @stories { story.has_converged() } by { story.chain.converges() }
+  prove every story in @stories { story.open_reads.is_empty() } by {
+    story.chain.answers_each_read_once()
+  }
 }
 
 // The terms that the claims above use.
@@ -433,12 +445,17 @@ spec fn Simulation.are_working_but(self, except: Position?) -> Bool {
 }
 
 // Whether every queue that has a job is on the agenda, every message in flight is on the agenda or
-// in a queue, and every open read has a message in flight.
+// in a queue, every open read is waiting in its chain, and every reply has been shared.
 spec fn Simulation.forgets_nothing(self) -> Bool { @forgets_only(0, none) }
 
 // The same, but for one outcome of one story, which is being dealt with.
 spec fn Simulation.forgets_only(self, busy: StoryId, in_hand: Outcome?) -> Bool {
-  @are_working_but(none) and @tracks_all_but(busy, in_hand)
+  @are_working_but(none) and @tracks_all_but(busy, in_hand, none)
+}
+
+// The same again, while one node shares a reply about that story.
+spec fn Simulation.is_sharing(self, busy: StoryId, in_hand: Outcome?, sharing: Position) -> Bool {
+  @are_working_but(none) and @tracks_all_but(busy, in_hand, sharing)
 }
 
 spec fn Simulation.forgets_only_job(self, job: Job) -> Bool {
@@ -448,13 +465,19 @@ spec fn Simulation.forgets_only_job(self, job: Job) -> Bool {
   }
 }
 
-spec fn Simulation.tracks_all_but(self, busy: StoryId, in_hand: Outcome?) -> Bool {
+spec fn Simulation.tracks_all_but(
+  self,
+  busy: StoryId,
+  in_hand: Outcome?,
+  sharing: Position?,
+) -> Bool {
   every id, story in @stories {
     (every message, _ in story.chain.network.in_flight {
       @is_due(:deliver(id, message))
         or @is_queued(:question(id, message))
         or (id == busy and in_hand is some(:sent(sent)) and sent == message)
     })
+      and story.chain.owes_only(if id == busy { sharing } else { none })
       and every read, _ in story.open_reads {
         story.chain.is_waiting(read)
           or (id == busy and in_hand is some(:answered(answer)) and answer.read == read)
