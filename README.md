@@ -14,7 +14,7 @@ The first example's answers are:
       126  146  paris   quake  v2       tail named v2             "Quake injures 40"
       501  621  london  quake  v3       tail named v2, discarded  (taken down)
 
-`--tail-only` plays the same script with every reader, single or in a crowd, going straight to the tail. The report shows the tail as their node.
+`--tail-only` plays the same script with every reader, single or in a crowd, going straight to the tail. The report shows the tail as their node. `--share-questions` lets a node's waiting readers share one question, and changes nothing with `--tail-only`.
 
 With no file, it reads standard input. It exits with 1 for a mistake in the script, 2 for a wrong option or a file that it can't read, and 3 if it can't write the report.
 
@@ -48,6 +48,43 @@ When only the tail serves, it falls 30 seconds behind:
 
     The tail served 1,000,000 of 1,000,000 reads, and answered 0 questions.
     Half of the reads took at most 15000 ms, 99% at most 29700 ms, and the slowest 30001 ms.
+
+## An often corrected story, with shared questions
+In examples/often-corrected.txt, 200,000 readers arrive in two seconds, while the story is corrected every 50 ms. Most reads find a pending version at their node, so their questions swamp the tail:
+
+    tmp/main examples/often-corrected.txt
+
+    Waits
+    node    busy  longest queue  median  99%  slowest
+    london   800              0     280  534      543
+    paris    800              0     225  534      543
+    berlin   800              0     139  534      543
+    madrid   800              0       0  534      543
+    oslo    2522         32,141     257  513      521
+
+    The tail served 40,000 of 200,000 reads, and answered 114,860 questions.
+    Half of the reads took at most 197 ms, 99% at most 533 ms, and the slowest 543 ms.
+
+When they don't repeat themselves, 300 questions do in place of 114,860, and the tail keeps up:
+
+    tmp/main --share-questions examples/often-corrected.txt
+
+    Waits
+    node    busy  longest queue  median  99%  slowest
+    london   800              0      25   40       40
+    paris    800              0      15   40       40
+    berlin   800              0      15   40       40
+    madrid   800              0       0   20       20
+    oslo     804              0       0    0        0
+
+    The tail served 40,000 of 200,000 reads, and answered 300 questions.
+    Half of the reads took at most 8 ms, 99% at most 40 ms, and the slowest 40 ms.
+
+With the option:
+- A node has at most one question out about each story, from when it sends it until it gets the reply. A read that would ask in that time waits for that reply, outside the node's queue. The tail pays for the question once.
+- A node with nothing pending still answers directly. An ack doesn't release the reads that are already waiting.
+- **Some reads wait for a second reply.** A read that comes after the question was sent may also come after the tail has answered, and has then committed a correction. So if a version that the node held when it handled the read is still pending once the reply is in, the node asks again at once for all such reads. No read waits for a third. That's why the slowest read above takes two round trips, and why sharing can make reads slower when the tail isn't busy.
+- A read that shared a reply is reported like one that asked. `questions` and `messages` count only what was sent.
 
 ## Scripts
 Times are in milliseconds, and can't go backward. Costs are in microseconds. Numbers are whole, from 0 to 1,000,000,000. A line that starts with `#` is a comment. Nothing else is, so a story's text may contain `#`. A line ends with LF, CRLF or a lone CR, and with nothing else. A script may mix the three.
@@ -91,25 +128,26 @@ If there were reads, that report ends with the same three figures for all of the
 
 ## Memory
 A run's size has no limit, so a large enough script can use up the memory. Roughly:
-- A reader takes 180 bytes while waiting for the tail, so ten million at once take 1.8 GB.
+- A reader takes 180 bytes while waiting for the tail, so ten million at once take 1.8 GB. One who shares a question takes about 100.
 - A job takes about 115 bytes while it's in a queue. With costs, each different time that a node's reads took adds about 85 bytes until the end. So a million readers in one queue take up to 0.2 GB, and under a second.
 - A crowd's readers who never wait take none.
-- A story takes 1 KB, plus 75 bytes for each node, even if it's only read. With one edit, it takes about 500 bytes for each node, counting its rows in the report. So on 1,000 nodes, 10,000 stories that are only read take 0.7 GB, and 1,000 published ones take 0.5 GB.
+- A story takes 1 KB, plus 75 bytes for each node, even if it's only read. With one edit, it takes about 500 bytes for each node, counting its rows in the report. So on 1,000 nodes, 10,000 stories that are only read take 0.7 GB, and 1,000 published ones take 0.5 GB. `--share-questions` adds about 65 bytes for each story and node.
 
 ## What's proved
-These hold for a story on a chain of any length, whatever order its messages arrive in, and even if some never do:
+These hold for a story on a chain of any length, whatever order its messages arrive in, and even if some never do. They hold whether or not reads share questions:
 - Once a reader has seen a version, or an editor has been told that it went through, no read that starts later gets an older one.
 - A reader only gets a version that the tail has committed, exactly as its editor wrote it.
 - A node with nothing pending answers at once, with the tail's current version. It only asks the tail while it holds a pending one.
-- When the tail's reply arrives, the node answers with the version that it names, unless the node has already committed a newer one. Then it answers with that.
+- When the tail's reply arrives, the node answers with the version that it names, unless the node has already committed a newer one. Then it answers with that. So does each read that shares the reply.
 - An answer says truly whether the node asked the tail, and which version the tail named.
 - No read is answered twice.
+- If reads share questions, a node never has two out about the story. A read waits without asking just when its node holds a pending version and already has a question out.
 
 Those proofs count a read as starting when its node handles it. Its reader arrives no later than that, so they hold however long the queues are.
 
 Every message that's sent does arrive in this program, and for that case these are proved too:
 - Messages can't go round forever. Once edits and reads stop, only so many more can be delivered.
-- When they've all arrived, every read has had exactly one answer, and every node holds the story's last edit and nothing else.
+- When they've all arrived, and each reply has been shared, every read has had exactly one answer, and every node holds the story's last edit and nothing else.
 - A run only ends in that state, whatever the script, the seed and the options. No message is left in flight, every queue is empty, no reader is left waiting, and each node holds the last of the edits that the run recorded. The reads in the nodes' loads add up to the readers who arrived.
 
 For a node's queue, given each job's arrival and cost:
@@ -122,19 +160,20 @@ It's also proved that no accepted script has one of the delays that can't apply,
 Otherwise, the proofs stop at the nodes' answers and the state in which a run ends. They don't say that the run played the script's lines, or that the report shows what happened. They cover calls that return, so they don't rule out a panic or running out of memory, or show that a whole run ends.
 
 ## What's only tested
-- Reading scripts, the simulated clock, delays and costs, the order within a millisecond, `--tail-only`, sending each read and edit to the right story and node, the times, the counts, the figures in `Waits`, and the printed report. On drawn scripts with every kind of line, played both ways, the whole report has to equal that of a plain model, which shares only the random number generator with the program.
-- That the answers which the run records, for single readers and for crowds, are committed, not stale, and as the script wrote them. They're judged by the model's commit times. A crowd doesn't record when each read ended, so there the test allows for the longest round trip to the tail, and the longest waits in a queue.
+- Reading scripts, the simulated clock, delays and costs, the order within a millisecond, `--tail-only`, sending each read and edit to the right story and node, the times, the counts, the figures in `Waits`, and the printed report. On drawn scripts with every kind of line, played with and without each of `--tail-only` and `--share-questions`, the whole report has to equal that of a plain model, which shares only the random number generator with the program.
+- Which of the waiting reads a reply serves, and that none waits for more than two. The proofs only show that a reply is new enough for those that it does serve.
+- That the answers which the run records, for single readers and for crowds, are committed, not stale, and as the script wrote them. They're judged by the model's commit times. A crowd doesn't record when each read ended, so there the test allows for the longest round trip to the tail, or two if reads share questions, and the longest waits in a queue.
 - That each edit is either acknowledged once, or overtaken and never committed. This is tried on generated runs, and on every ordering of some small ones.
 - That a delay is accepted whenever its node can get that kind of message, and that a run can really send it one. This is tried for each kind and node, on chains of up to six.
 - That a cost for `questions` is accepted just at a node that can get them, on chains of up to six.
 - That a script means the same, and a mistake has the same line number, however the lines end.
 - That a name with a space in it is refused. This is tried for each such character, in each name on each kind of line.
-- The messages for mistakes, the exit codes, and that large scripts finish, including a million reads or questions in one queue.
+- The messages for mistakes, the exit codes, and that large scripts finish, including a million reads or questions in one queue, and a million readers who share one reply.
 - That a crowd's readers who never wait take no memory.
 - That a story's length doesn't add to the cost of each read, and that no kind of line slows down with the lines before it.
 
 ## What's checked at run time
-Indexes and arithmetic that aren't proved safe, that a message is in flight when it's delivered, that a waiting job is handled just when it's due, and that an answer belongs to a read that's still open. If one of these failed, the program would stop without a report.
+Indexes and arithmetic that aren't proved safe, that a message is in flight when it's delivered, that a waiting job is handled just when it's due, that a reply is in when it's shared, and that an answer belongs to a read that's still open. If one of these failed, the program would stop without a report.
 
 ## The code
-src/node.stet has the rules that each node follows. src/chain.stet joins the nodes, and proves the promises about them, in the terms of src/history.stet. src/queue.stet decides when a node gets to each job, and proves the promises about that. src/simulation.stet decides when each message arrives, and proves how a run ends. src/drawn.tests draws scripts, and src/model.tests is the plain model, which has to change whenever a rule or the report does.
+src/node.stet has the rules that each node follows, and src/lobby.stet those for sharing its questions. src/chain.stet joins the nodes, and proves the promises about them, in the terms of src/history.stet. src/queue.stet decides when a node gets to each job, and proves the promises about that. src/simulation.stet decides when each message arrives, and proves how a run ends. src/drawn.tests draws scripts, and src/model.tests is the plain model, which has to change whenever a rule or the report does.

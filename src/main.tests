@@ -134,6 +134,7 @@ test "a crowd is spread over the nodes, and reported by version" with scenarios 
 const correction_example: [u8] = embed "../examples/correction.txt"
 const breaking_story_example: [u8] = embed "../examples/breaking-story.txt"
 const overload_example: [u8] = embed "../examples/overload.txt"
+const often_corrected_example: [u8] = embed "../examples/often-corrected.txt"
 
 test "the examples show what their comments say" with scenarios {
   with_tool(() => {
@@ -181,6 +182,40 @@ test "the breaking story's waits are as README.md shows them, both ways" with sc
     write_file("overload", overload_example)
     expect run_command("overload").stdout.ends_with(every_node)
     expect run_command("--tail-only overload").stdout.ends_with(tail_only)
+  })
+}
+
+test "sharing questions saves what README.md shows" with scenarios {
+  alone = """
+    Waits
+    node    busy  longest queue  median  99%  slowest
+    london   800              0     280  534      543
+    paris    800              0     225  534      543
+    berlin   800              0     139  534      543
+    madrid   800              0       0  534      543
+    oslo    2522         32,141     257  513      521
+
+    The tail served 40,000 of 200,000 reads, and answered 114,860 questions.
+    Half of the reads took at most 197 ms, 99% at most 533 ms, and the slowest 543 ms.
+
+    """
+  sharing = """
+    Waits
+    node    busy  longest queue  median  99%  slowest
+    london   800              0      25   40       40
+    paris    800              0      15   40       40
+    berlin   800              0      15   40       40
+    madrid   800              0       0   20       20
+    oslo     804              0       0    0        0
+
+    The tail served 40,000 of 200,000 reads, and answered 300 questions.
+    Half of the reads took at most 8 ms, 99% at most 40 ms, and the slowest 40 ms.
+
+    """
+  with_tool(() => {
+    write_file("often", often_corrected_example)
+    expect run_command("often").stdout.ends_with(alone)
+    expect run_command("--share-questions often").stdout.ends_with(sharing)
   })
 }
 
