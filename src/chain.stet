@@ -184,6 +184,13 @@ pub fn Chain.deliver(edit self, id: MessageId) -> Outcome {
       and answer.version.number == max(named, (old @nodes)[envelope.to].committed.number)
   }
 
+  // What it then shares with any other reads is that same reply.
+  claim if (old @network.in_flight).get(id) is some(envelope)
+      and envelope.message is :reply(read, named)
+      and @has_reply(envelope.to) {
+    @lobbies[envelope.to].stage == :replied(read, named)
+  }
+
   // Messages can't go round forever, so they do all arrive if the caller keeps delivering them.
   claim 0 <= @hops_left() < (old self).hops_left()
 
@@ -243,6 +250,7 @@ pub fn Chain.release(edit self, position: Position) -> Outcome {
     else => false
   }
 
+  claim if @has_reply(position) { @lobbies[position].stage == (old @lobbies)[position].stage }
   claim 0 <= @hops_left() < (old self).hops_left()
 
   outcome = @network.carry(@lobbies[position].release(@nodes[position]))
