@@ -135,29 +135,28 @@ A run's size has no limit, so a large enough script can use up the memory. Rough
 
 ## What's proved
 These hold for a story on a chain of any length, whatever order its messages arrive in, and even if some never do. They hold whether or not reads share questions:
-- Once a reader has seen a version, or an editor has been told that it went through, no read that starts later gets an older one.
-- A reader only gets a version that the tail has committed, exactly as its editor wrote it.
-- A node with nothing pending answers at once, with the tail's current version. It only asks the tail while it holds a pending one.
-- When the tail's reply arrives, the node answers with the version that it names, unless the node has already committed a newer one. Then it answers with that. So does each read that shares the reply.
-- An answer says truly whether the node asked the tail, and which version the tail named.
+- Once a reader has seen a version, or an editor has been told that it went through, no read that starts later gets an older one, however long it waits in a queue.
+- A reader only gets a version that the tail has committed, with exactly the text that the head was given.
+- If a node has nothing pending when it handles a read, it answers directly, with the tail's current version. It only asks the tail while it holds a pending version.
+- A read that's served by a reply gets the version that the tail named. If the node has already committed a newer one, it gets that.
+- An answer says truly whether it was direct, and if not, which version the tail named.
 - No read is answered twice.
-- If reads share questions, a node never has two out about the story. A read waits without asking just when its node holds a pending version and already has a question out.
+- If reads share questions, a node never has two out about the story. When it handles a read while it holds a pending version, it asks the tail, unless a question is already out. Then the read waits.
 
-Those proofs count a read as starting when its node handles it. Its reader arrives no later than that, so they hold however long the queues are.
-
-Every message that's sent does arrive in this program, and for that case these are proved too:
+This program loses no messages, so these are proved too:
 - Messages can't go round forever. Once edits and reads stop, only so many more can be delivered.
-- When they've all arrived, and each reply has been shared, every read has had exactly one answer, and every node holds the story's last edit and nothing else.
-- A run only ends in that state, whatever the script, the seed and the options. No message is left in flight, every queue is empty, no reader is left waiting, and each node holds the last of the edits that the run recorded. The reads in the nodes' loads add up to the readers who arrived.
+- When a run ends, no message is on its way, every queue is empty, and no reader is left waiting.
+- By then, every read that began has had exactly one answer, and the reads in the nodes' loads add up to the number that began.
+- By then, every node holds the last edit of each story that the head was given, and nothing else.
 
 For a node's queue, given each job's arrival and cost:
-- Jobs leave in order of arrival, and one only skips the queue if that's empty and the job finishes in the same millisecond.
+- Jobs leave in order of arrival. A job only skips the queue if the queue is empty and the job finishes in the millisecond in which it arrived.
 - No job begins before it arrives, or before every earlier one has had its whole cost. The node never idles while one waits.
-- A waiting job is due in the millisecond in which it finishes. That the run takes it out just then is checked on every call. Giving each job to the right queue, with the cost that's in force, is only tested.
+- A waiting job is due in the millisecond in which it finishes. That it's handled just then is checked on every call.
 
-It's also proved that no accepted script has one of the delays that can't apply, and that no node is ever sent such a message.
+It's also proved that a script is refused if it has a delay that can't apply, such as one of `acks` to the tail, and that no such message is ever sent.
 
-Otherwise, the proofs stop at the nodes' answers and the state in which a run ends. They don't say that the run played the script's lines, or that the report shows what happened. They cover calls that return, so they don't rule out a panic or running out of memory, or show that a whole run ends.
+**All of these rules are about the nodes, and stop short of the script and the report.** It's only tested that a run follows the script and the options: that every edit and reader, including each one of a crowd, reaches the right node at the right time and cost, and that `--share-questions` turns sharing on. It's also only tested that the report shows what the nodes did. The report doesn't always print a story's text exactly: a tab, for one, appears as U+FFFD, and NOTES.md lists the rest. Nothing proves that a run ends, or that it won't stop early on a failed check or for lack of memory.
 
 ## What's only tested
 - Reading scripts, the simulated clock, delays and costs, the order within a millisecond, `--tail-only`, sending each read and edit to the right story and node, the times, the counts, the figures in `Waits`, and the printed report. On drawn scripts with every kind of line, played with and without each of `--tail-only` and `--share-questions`, the whole report has to equal that of a plain model, which shares only the random number generator with the program.
