@@ -1,10 +1,5 @@
 # Notes
 
-## Open questions about the spec
-**Is it right that, with `--share-questions`, some reads wait for a second reply?** The ticket says that one reply serves all the reads that are waiting for it. That would break rules 1 and 3. The tail names v1, then commits a takedown, and a reader sees that. A later read joins the question while its reply is still on the way, and would get v1. So those rules win, and rule 15 says which reads wait again.
-
-A node can't tell when the tail answered or committed, so it also holds such a read back in runs where the older text would have turned out to be harmless. Only the simulator could tell those runs apart, and then the report would show waits that no real chain could match. The price is up to one more round trip for those reads.
-
 ## Rules that must always hold
 1. Once any reader has seen a correction or a takedown, no read that starts later gets the earlier text.
 2. Pending text is never served. A reader only gets a version that the tail has committed, exactly as its editor wrote it.
