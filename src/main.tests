@@ -983,3 +983,83 @@ test "a whole crowd can share one reply" with scenarios {
     expect run_command("--share-questions", input: input) == CommandResult { stdout: expected }
   })
 }
+
+test "an option doesn't change a takedown's fate" with scenarios {
+  input = """
+    chain a b c
+    latency 5..25
+    0 publish s Libel
+    1 read s at a
+    2 read s at a
+    100 takedown s
+    105 publish s New
+    """
+  expected = """
+    Edits
+    story  version  sent  committed  acknowledged  text
+    s      v1          0         27            55  "Libel"
+    s      v2        100      never         never  (taken down)
+    s      v3        105        132           158  "New"
+    """
+  option = each("", " --share-questions", " --tail-only")
+  with_tool(() => {
+    expect run_command("--seed 2{option}", input: input).stdout.cut_text("\n\n").0 == expected
+  })
+}
+
+test "a crowd's questions don't change a takedown's fate, shared or not" with scenarios {
+  input = """
+    chain a b c
+    latency 5..25
+    0 delay acks to a by 100
+    0 publish s Libel
+    60 delay acks to a by 0
+    60 crowd s 4 over 0
+    200 takedown s
+    205 publish s New
+    """
+  start = """
+    Edits
+    story  version  sent  committed  acknowledged  text
+    s      v1          0         27           155  "Libel"
+    s      v2        200      never         never  (taken down)
+    s      v3        205        232           258  "New"
+
+    Crowds
+    crowd  story  version  reads  asked tail  started  text
+       60  s      v1           4           2  60..60   "Libel"
+
+    Retained versions
+    time  story  node  committed  pending
+     258  s      a     v3         -
+     258  s      b     v3         -
+     258  s      c     v3         -
+
+
+    """
+  unshared_load = """
+    Load
+    node  reads  direct  asked tail  questions  messages  most versions
+    a         2       0           2          0         4              3
+    b         1       1           0          0         5              2
+    c         1       1           0          2         4              1
+
+    The tail served 1 of 4 reads, and answered 2 questions.
+
+    """
+  shared_load = """
+    Load
+    node  reads  direct  asked tail  questions  messages  most versions
+    a         2       0           2          0         3              3
+    b         1       1           0          0         5              2
+    c         1       1           0          1         3              1
+
+    The tail served 1 of 4 reads, and answered 1 question.
+
+    """
+  with_tool(() => {
+    expect run_command("--seed 2", input: input) == CommandResult { stdout: start + unshared_load }
+    expect run_command("--seed 2 --share-questions", input: input)
+      == CommandResult { stdout: start + shared_load }
+  })
+}
