@@ -55,6 +55,16 @@ pub fn Draft.plan(self) -> Plan {
   plan
 }
 
+// Puts a `show` in place of each read, crowd and cost, so the other lines keep their times.
+pub fn Draft.without_readers(self) -> Draft {
+  lines = @lines.map(((gap, line)) => match line {
+    :read(_, _) | :crowd(_, _, _) | :read_cost(_, _) | :question_cost(_, _) => (gap, Line.show)
+    :write(_) | :take_down(_) | :delay(_, _, _) | :show => (gap, line)
+  })
+
+  Draft { ..self, lines }
+}
+
 // Picks one of the nodes that get this kind of message.
 fn recipient(kind: Kind, choice: Small, length: Length) -> Small {
   match kind {

@@ -123,6 +123,15 @@ test "travel times cover the latency's range, and stay in it" {
   expect times == Set.of([3, 4, 5])
 }
 
+test "a question's and a reply's times cover the latency's range too, and stay in it" {
+  var times = Set<Time>()
+  for seed in 0..100 {
+    times.add(play("chain a b\nlatency 3..5\n0 publish s T\n0 read s at a", seed).answers[0].ended)
+  }
+
+  expect times == Set.of([6, 7, 8, 9, 10])
+}
+
 test "versions pile up behind delayed acks, and are discarded when those arrive" {
   simulation = play("""
     chain a b
@@ -236,6 +245,30 @@ test "a show takes no time over stories that were only read" {
   plan = script.parse("chain a\n{reads}{"0 show\n".repeat(20_000)}")
   limits = tasks.Limits { cpu: :total(1s) }
   expect tasks.isolated(limits, f: () => run(plan, 1).holdings.size) == 0
+}
+
+test "readers, costs and options don't change when an edit goes through" (draft: Draft, seed: Int) {
+  compare_edits(draft, seed)
+}
+
+test "readers, costs and options don't change the edits of a long, busy script" {
+  seed = each(0..10)
+  compare_edits(Draft { ..each(busy_draft(seed), costly_draft(seed)), jitter: each(1, 30) }, seed)
+}
+
+// However the script is played, its edits have to go just as they do when nobody reads.
+fn compare_edits(draft: Draft, seed: Int) {
+  unread = play(draft.without_readers().plan().script, seed).edits_by_story()
+  plan = script.parse(draft.plan().script)
+  for tail_only in [false, true] {
+    for shares in [false, true] {
+      expect run(plan, seed, tail_only, shares).edits_by_story() == unread
+    }
+  }
+}
+
+fn Simulation.edits_by_story(self) -> Map<Text, List<Edit>> {
+  Map.of(@edited, id => (@stories[id].name, @stories[id].edits))
 }
 
 test "by the clock, no answer is stale, early or altered" (draft: Draft, seed: Int) {
