@@ -25,14 +25,14 @@ In examples/overload.txt, a million readers arrive in ten seconds, while the sto
 
     Waits
     node    busy  longest queue  median  99%  slowest
-    london  8000              0       0   29       54
-    paris   8000              0       0   22       54
-    berlin  8000              0       0    0       54
-    madrid  8000              0       0    0       54
-    oslo    8042            417       0    1        5
+    london  8000              0       0   31       57
+    paris   8000              0       0   29       56
+    berlin  8000              0       0   20       56
+    madrid  8000              0       0    0       57
+    oslo    8053            657       0    3        8
 
-    The tail served 200,000 of 1,000,000 reads, and answered 8,580 questions.
-    Half of the reads took at most 0 ms, 99% at most 2 ms, and the slowest 54 ms.
+    The tail served 200,000 of 1,000,000 reads, and answered 10,640 questions.
+    Half of the reads took at most 0 ms, 99% at most 18 ms, and the slowest 57 ms.
 
 When only the tail serves, it falls 30 seconds behind:
 
@@ -94,7 +94,7 @@ Spaces, tabs and form feeds separate words. Stories and nodes have one-word name
 | Line | Meaning |
 |-|-|
 | `chain NODE...` | Names the nodes, from head to tail. It comes first. |
-| `latency MS` or `latency MS..MS` | How long each message takes, 10 by default. With a range, `--seed` picks the times, and messages may overtake each other. It comes before the timed lines. |
+| `latency MS` or `latency MS..MS` | How long each message takes, 10 by default. With a range, `--seed` picks the times, and messages may overtake each other. With the same seed, each edit is committed and acknowledged at the same times, whatever the readers, costs and options. It comes before the timed lines. |
 | `TIME publish STORY TEXT` | Gives the head a new version of a story. |
 | `TIME correct STORY TEXT` | The same, but the story has to be published, and not taken down. |
 | `TIME takedown STORY` | Takes a published story down. `publish` can bring it back. |
@@ -163,6 +163,7 @@ It's also proved that a script is refused if it has a delay that can't apply, su
 - Which of the waiting reads a reply serves, and that none waits for more than two. The proofs only show that a reply is new enough for those that it does serve.
 - That the answers which the run records, for single readers and for crowds, are committed, not stale, and as the script wrote them. They're judged by the model's commit times. A crowd doesn't record when each read ended, so there the test allows for the longest round trip to the tail, or two if reads share questions, and the longest waits in a queue.
 - That each edit is either acknowledged once, or overtaken and never committed. This is tried on generated runs, and on every ordering of some small ones.
+- That readers, costs and options don't change when an edit is committed or acknowledged. Drawn scripts are played with every mix of the options, and compared with a run that has no readers.
 - That a delay is accepted whenever its node can get that kind of message, and that a run can really send it one. This is tried for each kind and node, on chains of up to six.
 - That a cost for `questions` is accepted just at a node that can get them, on chains of up to six.
 - That a script means the same, and a mistake has the same line number, however the lines end.

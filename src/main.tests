@@ -155,14 +155,14 @@ test "the breaking story's waits are as README.md shows them, both ways" with sc
   every_node = """
     Waits
     node    busy  longest queue  median  99%  slowest
-    london  8000              0       0   29       54
-    paris   8000              0       0   22       54
-    berlin  8000              0       0    0       54
-    madrid  8000              0       0    0       54
-    oslo    8042            417       0    1        5
+    london  8000              0       0   31       57
+    paris   8000              0       0   29       56
+    berlin  8000              0       0   20       56
+    madrid  8000              0       0    0       57
+    oslo    8053            657       0    3        8
 
-    The tail served 200,000 of 1,000,000 reads, and answered 8,580 questions.
-    Half of the reads took at most 0 ms, 99% at most 2 ms, and the slowest 54 ms.
+    The tail served 200,000 of 1,000,000 reads, and answered 10,640 questions.
+    Half of the reads took at most 0 ms, 99% at most 18 ms, and the slowest 57 ms.
 
     """
   tail_only = """

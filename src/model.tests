@@ -2,7 +2,8 @@
 // code with the program, so that one slip can't change both. Keep it that way.
 //
 // It logs all that happens, and works the report out from the logs at the end. To get the same
-// travel times as the program, it draws one number for each message that's sent.
+// travel times as the program, it draws one number for each message that's sent: from the seed's
+// stream 0 for an update or an ack, and from its stream 1 for a question or a reply.
 import random
 import ./drawn { Kind, Line, Plan, Story }
 
@@ -41,7 +42,7 @@ pub type Model {
   plan: Plan,
   tail_only: Bool,
   shares: Bool,
-  rng: random.Rng,
+  streams: List<random.Rng>,
   now: Int = 0,
   due: List<(Int, Due)> = [],  // in the order in which they were scheduled
   delays: List<(Kind, Int, Int)> = [],
@@ -67,7 +68,8 @@ pub type Model {
 }
 
 pub fn Model.new(plan: Plan, seed: Int, tail_only: Bool = false, shares: Bool = false) -> Model {
-  var model = Model { plan, tail_only, shares, rng: random.new(seed) }
+  streams = List.filled_by(2, index => random.stream(seed, index))
+  var model = Model { plan, tail_only, shares, streams }
   for place, (time, line) in plan.lines {
     while model.due.any(((at, _)) => at <= time) { model.take_next() }
     model.now = time
@@ -125,7 +127,8 @@ fn Model.take_next(edit self) {
 fn Model.post(edit self, letter: Letter) {
   delay = @delays.last_where(((kind, to, _)) => kind == letter.kind and to == letter.to)
   extra = if delay is some((_, _, ms)) { ms } else { 0 }
-  @due.push((@now + @rng.between(@plan.least, @plan.most) + extra, :letter(letter)))
+  stream = if letter.kind is :updates | :acks { 0 } else { 1 }
+  @due.push((@now + @streams[stream].between(@plan.least, @plan.most) + extra, :letter(letter)))
 }
 
 // The queues.

@@ -67,12 +67,26 @@ type Appointment { time: Time, order: Size, task: Task }
 
 fn is_sooner(a: Appointment, b: Appointment) -> Bool { (a.time, a.order) < (b.time, b.order) }
 
-// Decides how long each message takes. `delays` has the extra time for each kind and recipient.
-type Links { latency: Latency, rng: random.Rng, delays: Map<(MessageKind, Position), Time> = Map() }
+// Decides how long each message takes. Edits have a generator to themselves, so that their times
+// don't depend on how many questions have been sent.
+type Links {
+  latency: Latency,
+  edit_rng: random.Rng,
+  read_rng: random.Rng,
+  delays: Map<(MessageKind, Position), Time> = Map(),  // the extra time, by kind and recipient
+}
+
+fn Links.new(latency: Latency, seed: Int) -> Links {
+  Links { latency, edit_rng: random.new(seed), read_rng: random.stream(seed, 1) }
+}
 
 fn Links.travel_time(edit self, envelope: Envelope) -> Time {
-  extra = @delays.get((kind_of(envelope.message), envelope.to)) else 0
-  @rng.between(@latency.least, @latency.most) + extra
+  kind = kind_of(envelope.message)
+  extra = @delays.get((kind, envelope.to)) else 0
+  match kind {
+    :updates | :acks => @edit_rng.between(@latency.least, @latency.most) + extra
+    :questions | :replies => @read_rng.between(@latency.least, @latency.most) + extra
+  }
 }
 
 pub type Simulation {
@@ -114,7 +128,7 @@ pub fn run(
   claim every queue in result.queues { queue.waiting.is_empty() }
   claim result.loads.sum(load => load.direct_reads + load.asked_reads) == result.reads_started
 
-  links = Links { latency: script.latency, rng: random.new(seed) }
+  links = Links(script.latency, seed)
   loads = List.filled(script.nodes.size, Load {})
   timed_nodes = if script.has_costs() { script.nodes.size } else { 0 }
   queues = List.filled(timed_nodes, Queue<Job>())
