@@ -1063,3 +1063,63 @@ test "a crowd's questions don't change a takedown's fate, shared or not" with sc
       == CommandResult { stdout: start + shared_load }
   })
 }
+
+test "an invisible character doesn't make a second name that looks like the first" with scenarios {
+  (input, line, code) = each(
+    (
+      "chain a b\n0 publish s Old\n50 publish s\u{200e} New\n100 read s\u{200e} at a\n200 read s at a",
+      3,
+      "U+200E",
+    ),
+    ("chain oslo oslo\u{200b}\n0 publish s Text\n", 1, "U+200B"),
+    (
+      "chain a b\n# A mark\u{200e} in a comment is fine.\n0 publish s And\u{200b} in a text\n"
+        + "50 crowd s\u{1} 4 over 10\n",
+      4,
+      "U+0001",
+    ),
+  )
+  with_tool(() => {
+    printed = run_command("", input: input)
+    expect printed.exit_code == 1 and printed.stdout == ""
+    expect printed.stderr.starts_with("anylink: line {line}: ") and printed.stderr.contains(code)
+  })
+}
+
+test "a name may have a joiner, and a text or a comment may have a direction mark" with scenarios {
+  input = """
+    \u{feff}chain a b
+    # pasted\u{200e}
+    0 publish ab\u{200c}cd Quake\u{200e} hits
+    0 publish ab\u{200d}cd Flood
+    50 read ab\u{200c}cd at a
+    """
+  expected = """
+    Edits
+    story  version  sent  committed  acknowledged  text
+    ab\u{200c}cd   v1          0         10            20  "Quake hits"
+    ab\u{200d}cd   v1          0         10            20  "Flood"
+
+    Answers
+    start  end  node  story  version  how     text
+       50   50  a     ab\u{200c}cd   v1       direct  "Quake hits"
+
+    Retained versions
+    time  story  node  committed  pending
+      50  ab\u{200c}cd   a     v1         -
+      50  ab\u{200c}cd   b     v1         -
+      50  ab\u{200d}cd   a     v1         -
+      50  ab\u{200d}cd   b     v1         -
+
+    Load
+    node  reads  direct  asked tail  questions  messages  most versions
+    a         1       1           0          0         2              2
+    b         0       0           0          0         2              1
+
+    The tail served 0 of 1 read, and answered 0 questions.
+
+    """
+  with_tool(() => {
+    expect run_command("", input: input) == CommandResult { stdout: expected }
+  })
+}
