@@ -1,4 +1,4 @@
-// These tests compare the whole report, from the script's text on, with the plain model's.
+// These tests check the report from the script's text on, mostly against the plain model's.
 import ./drawn { Draft, busy_draft, costly_draft }
 import ./model { Model }
 import ./script
@@ -41,4 +41,36 @@ test "sharing questions changes nothing if only the tail serves" {
   seed = each(0..5)
   expect checked_report(costly_draft(seed), seed, tail_only: true, shares: true)
     == checked_report(costly_draft(seed), seed, tail_only: true)
+}
+
+// Whether a script may have this name for a node and a story.
+fn is_accepted(name: Str) -> Bool {
+  plan = script.parse("chain {name}\n0 read {name} at {name}") catch _ { return false }
+  plan.nodes == [name]
+}
+
+// Whether the report would show this name unchanged, in each of the six places where it belongs.
+fn is_printed_exactly(name: Str) -> Bool {
+  commands: List<script.Command> = [:submit(name, :taken_down), :read(name, 0)]
+  events = commands.map(command => script.Event { time: 0, command })
+  plan = script.Script { ..script.parse("chain a"), nodes: [name], events }
+  render(simulation.run(plan, 1)).words().list().count(word => word == name) == 6
+}
+
+test "every accepted name is printed exactly, and no character is refused without a reason" {
+  set_time_limit(120s)
+  plane = each(0..17)
+  var accepted = ""
+  for code in plane * 0x10000..(plane + 1) * 0x10000 {
+    c = Char.of(u32(code)) else continue
+    if c.is_space() or c is '\u{ad}' | '\u{200b}' | '\u{2060}' | '\u{feff}' {
+      expect not is_accepted("a{c}b")
+    } else if is_accepted("a{c}b") {
+      accepted.push_char(c)
+    } else {
+      expect not is_printed_exactly("a{c}b")
+    }
+  }
+
+  expect is_printed_exactly(accepted)
 }

@@ -263,6 +263,18 @@ test "a name with a space in it is refused, on every kind of line" {
   }
 }
 
+test "a name with an invisible or a control character is refused, on every kind of line" {
+  line = each(named_lines)
+  before = if line.starts_with("chain") { "\n\n" } else { "chain ab z\n0 publish ab Text\n" }
+  for code in ["0000", "001F", "007F", "00AD", "061C", "200B", "200E", "202E", "2060", "FEFF"] {
+    c = char_of(code)
+    for name in ["{c}ab", "a{c}b", "ab{c}", "{c}"] {
+      verdict = refusal(before + line.replace("%", name))
+      expect verdict.starts_with("3: ") and verdict.ends_with("U+{code}")
+    }
+  }
+}
+
 test "a space in place of any blank is refused, unless it's in a story's text" (
   draft: Draft,
   pick: Size,
