@@ -34,7 +34,8 @@
 - A delay applies to messages that are sent while it's in force, and replaces any earlier delay of that kind to that node.
 - A story that the tail has never committed is served as `v0`, `(not published)`. If it has no edits at all, it isn't listed among the retained versions.
 - A takedown is kept as a version with no text.
-- The report prints a control character, such as a tab in a story's text, as U+FFFD, so that it can't break a table or command the terminal. The same goes for a line separator, and for a direction override, embedding or isolate. It leaves out the invisible left-to-right and right-to-left marks.
+- The report prints a control character, such as a tab in a story's text, as U+FFFD, so that it can't break a table or command the terminal. The same goes for a line or paragraph separator, a direction override, embedding or isolate, and the private-use U+10FE80 to U+10FEFF. It leaves out the invisible direction marks U+200E, U+200F and U+061C.
+- If a name has several characters that aren't allowed, the mistake gives the first.
 - Without `--tail-only`, each crowd's first reader goes to the head, so many small crowds load the nodes near the head the most.
 - A chain may have one node, which is both head and tail.
 - After the script's last line, the run goes on until every crowd has read, every message has arrived and every queue is empty.

@@ -89,7 +89,9 @@ With the option:
 ## Scripts
 Times are in milliseconds, and can't go backward. Costs are in microseconds. Numbers are whole, from 0 to 1,000,000,000. A line that starts with `#` is a comment. Nothing else is, so a story's text may contain `#`. A line ends with LF, CRLF or a lone CR, and with nothing else. A script may mix the three.
 
-Spaces, tabs and form feeds separate words. Stories and nodes have one-word names, and a node's can't start with `#`. A name that contains any other of Unicode's White_Space characters, such as a no-break space, is a mistake. A story's text and a comment may contain them. Names are compared byte for byte, so the two ways to write `é`, as U+00E9 or as `e` and U+0301, make different names.
+Spaces, tabs and form feeds separate words. Stories and nodes have one-word names, and a node's can't start with `#`. A name that contains any other of Unicode's White_Space characters, such as a no-break space, is a mistake. So is one with a character that the report would leave out or replace, such as a direction mark or a control character, or with the invisible U+00AD, U+200B, U+2060 or U+FEFF. A story's text and a comment may contain any of these.
+
+Other names that look alike are still different, since names are compared byte for byte. That goes for the two ways to write `é`, as U+00E9 or as `e` and U+0301, and for a Latin and a Cyrillic `a`. It also goes for names that differ only by another invisible character, such as a variation selector, or the joiners U+200C and U+200D, which Persian words and emoji need. Two such stories can look like one in the report.
 
 | Line | Meaning |
 |-|-|
@@ -168,6 +170,7 @@ It's also proved that a script is refused if it has a delay that can't apply, su
 - That a cost for `questions` is accepted just at a node that can get them, on chains of up to six.
 - That a script means the same, and a mistake has the same line number, however the lines end.
 - That a name with a space in it is refused. This is tried for each such character, in each name on each kind of line.
+- That the report prints every accepted name exactly, and that a name is only refused for the characters given above. This is tried for every character in Unicode.
 - The messages for mistakes, the exit codes, and that large scripts finish, including a million reads or questions in one queue, and a million readers who share one reply.
 - That a crowd's readers who never wait take no memory.
 - That a story's length doesn't add to the cost of each read, and that no kind of line slows down with the lines before it.

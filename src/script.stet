@@ -225,14 +225,26 @@ fn parse_number(text: Str) -> Number {
   fail expected("a whole number from 0 to {max_number}, but found `{text}`")
 }
 
-// Only some spaces separate words. Without this, the others would join two words into one name.
 fn check_name(name: Str) {
   for c in name.chars {
-    if c.is_space() {
-      code = Int(c).hex(4).upper_ascii()
-      fail Problem { reason: "a name can't contain a space, but `{name}` has U+{code}" }
-    }
+    flaw = flaw_in_name(c) else continue
+    code = Int(c).hex(4).upper_ascii()
+    fail Problem { reason: "a name can't contain {flaw}, but `{name}` has U+{code}" }
   }
+}
+
+// Says what this character is, if a name can't have it.
+fn flaw_in_name(c: Char) -> Str? {
+  // Only some spaces separate words. The others would join two words into one name.
+  if c.is_space() { return "a space" }
+
+  // These would make two names look the same. The report leaves out or replaces the unsafe ones.
+  // The joiners U+200C and U+200D aren't here, since Persian words and emoji need them.
+  if c.is_unsafe_to_print() or c is '\u{ad}' | '\u{200b}' | '\u{2060}' | '\u{feff}' {
+    return "an invisible or unprintable character"
+  }
+
+  none
 }
 
 // Checks the names before the caller counts the words, since a space in one may be why there are

@@ -307,8 +307,11 @@ test "spaces, tabs and form feeds separate words" {
   expect parse(text.replace(" ", each("\t", "\u{c}", " \t "))) == parse(text)
 }
 
-test "a name may have any character that isn't a space" (drawn_char: Char) {
-  c = each(drawn_char, 'é', '\u{1f}', '\u{180e}', '\u{200b}', '\u{2060}', '\u{feff}')
+test "a name may have any character that isn't a space, invisible or unprintable" (
+  drawn_char: Char,
+) {
+  c = each(drawn_char, 'é', '\u{180e}', '\u{200c}', '\u{200d}', '\u{fffd}')
+  if c.is_unsafe_to_print() or c is '\u{ad}' | '\u{200b}' | '\u{2060}' | '\u{feff}' { return }
   if c is ' ' | '\t' | '\u{c}' | '\n' | '\r' or odd_spaces.any(code => char_of(code) == c) {
     return
   }
