@@ -35,8 +35,7 @@ fn main() -> u8 {
   }
 
   finished = simulation.run(plan, options.seed, options.tail_only, options.share_questions)
-  output = report.render(finished)
-  io.with_stdout(print => print(output)) catch e {
+  io.with_stdout(print => report.write(finished, piece => print(piece))) catch e {
     return report_error(3, "the output is incomplete: {e}")
   }
 

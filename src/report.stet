@@ -4,8 +4,8 @@ import ./durations { Durations, Spread }
 import ./node { Answer, Content }
 import ./simulation { Load, Simulation, Time }
 
-// A table with no rows is left out.
-pub fn render(run: Simulation) -> Text {
+// Passes the report to `print`, in one or more pieces. A table with no rows is left out.
+pub fn write<E>(run: Simulation, print: fn(Str) fails E) {
   sections = [
     edits(run),
     answers(run),
@@ -15,7 +15,7 @@ pub fn render(run: Simulation) -> Text {
     waits(run),
     summary(run) + overall_waits(run),
   ]
-  sections.filter(section => not section.is_empty()).join("\n")
+  print(sections.filter(section => not section.is_empty()).join("\n"))
 }
 
 fn edits(run: Simulation) -> Text {

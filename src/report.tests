@@ -1,7 +1,14 @@
 // These tests check the report from the script's text on, mostly against the plain model's.
+import tasks
 import ./drawn { Draft, busy_draft, costly_draft }
 import ./model { Model }
 import ./script
+
+fn render(run: Simulation) -> Text {
+  var printed = ""
+  write(run, piece => printed.add(piece))
+  printed
+}
 
 fn checked_report(draft: Draft, seed: Int, tail_only: Bool = false, shares: Bool = false) -> Text {
   plan = draft.plan()
@@ -43,6 +50,23 @@ test "sharing questions changes nothing if only the tail serves" {
     == checked_report(costly_draft(seed), seed, tail_only: true)
 }
 
+// Every text is made 100 KB long, and the limit leaves room for just a few more copies of one.
+test "a story's length adds no memory for each row, and every row has the whole text" {
+  (seed, (ending, shown)) = (each(0..4), each(("", ""), ("\u{200f}\té", "\u{fffd}é")))
+  short = costly_draft(seed).plan().script
+  filler = "word ".repeat(20_000)
+  plan = script.parse(short.replace("Text", "Text{filler}{ending}"))
+  size = tasks.isolated(tasks.Limits { memory: 2 << 20 }, f: () => {
+    var printed = 0
+    write(simulation.run(plan, seed), piece => { printed += piece.size })
+    printed
+  })
+
+  brief = render(simulation.run(script.parse(short), seed))
+  rows = brief.count("Text")
+  expect rows > 50 and size == brief.size + rows * (filler.size + shown.size)
+}
+
 // Whether a script may have this name for a node and a story.
 fn is_accepted(name: Str) -> Bool {
   plan = script.parse("chain {name}\n0 read {name} at {name}") catch _ { return false }
@@ -73,4 +97,25 @@ test "every accepted name is printed exactly, and no character is refused withou
   }
 
   expect is_printed_exactly(accepted)
+}
+
+test "any name and text are laid out as the library lays out a whole table" (
+  name: Text,
+  drawn_text: Text,
+) {
+  story = if is_accepted(name) { name } else { each("地震", "e\u{301}", "\u{200d}") }
+  odd = each(
+    drawn_text,
+    "\t\u{1b}\u{7f}\u{85}\u{2029}\u{202e}\u{10fe80}",
+    "\u{61c}\u{200e}\u{200f}",
+  )
+  text = "<{odd.replace("\n", "").replace("\r", "")}>"
+  plan = script.parse("chain a\n0 publish {story} {text}\n0 takedown {story}")
+  rows: List<List<Text>> = [
+    ["story", "version", "sent", "committed", "acknowledged", "text"],
+    [story, "v1", "0", "0", "0", "\"{text}\""],
+    [story, "v2", "0", "0", "0", "(taken down)"],
+  ]
+  expected = unicode.format_table(rows, [:left, :left, :right, :right, :right])
+  expect render(simulation.run(plan, 1)).starts_with("Edits\n{expected}\n")
 }
