@@ -4,22 +4,29 @@ import ./durations { Durations, Spread }
 import ./node { Answer, Content }
 import ./simulation { Load, Simulation, Time }
 
-// Passes the report to `print`, in one or more pieces. A table with no rows is left out.
-pub fn write<E>(run: Simulation, print: fn(Str) fails E) {
-  sections = [
-    edits(run),
-    answers(run),
-    crowds(run),
-    holdings(run),
-    loads(run),
-    waits(run),
-    summary(run) + overall_waits(run),
-  ]
-  print(sections.filter(section => not section.is_empty()).join("\n"))
+// Many rows may have the same long text, so a row only has a placeholder as its last cell.
+data Table {
+  title: Text,
+  headings: List<Text>,  // one that starts with > marks a column that's aligned right
+  rows: List<List<Text>>,
+  texts: List<Content> = [],  // one for each row, or none if the table shows no texts
 }
 
-fn edits(run: Simulation) -> Text {
-  var rows = List<List<Text>>()
+const text_placeholder = "*"
+
+// Passes the report to `print`, a piece at a time.
+pub fn write<E>(run: Simulation, print: fn(Str) fails E) {
+  edits(run).write(print)
+  answers(run).write(print)
+  crowds(run).write(print)
+  holdings(run).write(print)
+  loads(run).write(print)
+  waits(run).write(print)
+  print(summary(run) + overall_waits(run))
+}
+
+fn edits(run: Simulation) -> Table {
+  var rows = List<List<Text>>(), texts = List<Content>()
   for story in run.stories {
     for change in story.edits {
       rows.push([
@@ -28,16 +35,18 @@ fn edits(run: Simulation) -> Text {
         "{change.sent}",
         time_or_never(change.committed),
         time_or_never(change.acknowledged),
-        describe(change.version.content),
+        text_placeholder,
       ])
+      texts.push(change.version.content)
     }
   }
 
-  layout("Edits", ["story", "version", ">sent", ">committed", ">acknowledged", "text"], rows)
+  headings: List<Text> = ["story", "version", ">sent", ">committed", ">acknowledged", "text"]
+  Table { title: "Edits", headings, rows, texts }
 }
 
-fn answers(run: Simulation) -> Text {
-  var rows = List<List<Text>>()
+fn answers(run: Simulation) -> Table {
+  var rows = List<List<Text>>(), texts = List<Content>()
   for given in run.answers.sorted_by(given => given.read.order) {
     rows.push([
       "{given.read.started}",
@@ -46,15 +55,17 @@ fn answers(run: Simulation) -> Text {
       run.stories[given.read.story].name,
       "v{given.answer.version.number}",
       route(given.answer),
-      describe(given.answer.version.content),
+      text_placeholder,
     ])
+    texts.push(given.answer.version.content)
   }
 
-  layout("Answers", [">start", ">end", "node", "story", "version", "how", "text"], rows)
+  headings: List<Text> = [">start", ">end", "node", "story", "version", "how", "text"]
+  Table { title: "Answers", headings, rows, texts }
 }
 
-fn crowds(run: Simulation) -> Text {
-  var rows = List<List<Text>>()
+fn crowds(run: Simulation) -> Table {
+  var rows = List<List<Text>>(), texts = List<Content>()
   for (story, crowd) in run.crowds {
     for number in crowd.tallies.keys().sorted() {
       tally = crowd.tallies[number]
@@ -65,15 +76,17 @@ fn crowds(run: Simulation) -> Text {
         tally.reads.with_commas(),
         tally.asked.with_commas(),
         "{tally.first_start}..{tally.last_start}",
-        describe(tally.content),
+        text_placeholder,
       ])
+      texts.push(tally.content)
     }
   }
 
-  layout("Crowds", [">crowd", "story", "version", ">reads", ">asked tail", "started", "text"], rows)
+  headings: List<Text> = [">crowd", "story", "version", ">reads", ">asked tail", "started", "text"]
+  Table { title: "Crowds", headings, rows, texts }
 }
 
-fn holdings(run: Simulation) -> Text {
+fn holdings(run: Simulation) -> Table {
   var rows = List<List<Text>>()
   for held in run.holdings {
     pending = held.pending.map(number => "v{number}").join(" ")
@@ -86,10 +99,11 @@ fn holdings(run: Simulation) -> Text {
     ])
   }
 
-  layout("Retained versions", [">time", "story", "node", "committed", "pending"], rows)
+  headings: List<Text> = [">time", "story", "node", "committed", "pending"]
+  Table { title: "Retained versions", headings, rows }
 }
 
-fn loads(run: Simulation) -> Text {
+fn loads(run: Simulation) -> Table {
   var rows = List<List<Text>>()
   for position, load in run.loads {
     counts = [
@@ -103,13 +117,13 @@ fn loads(run: Simulation) -> Text {
     rows.push([run.names[position]] + counts.map(count => count.with_commas()))
   }
 
-  headings = [
+  headings: List<Text> = [
     "node", ">reads", ">direct", ">asked tail", ">questions", ">messages", ">most versions",
   ]
-  layout("Load", headings, rows)
+  Table { title: "Load", headings, rows }
 }
 
-fn waits(run: Simulation) -> Text {
+fn waits(run: Simulation) -> Table {
   var rows = List<List<Text>>()
   for position, queue in run.queues {
     times: List<Text> = match run.read_times[position].spread() {
@@ -120,7 +134,8 @@ fn waits(run: Simulation) -> Text {
     rows.push([run.names[position], "{queue.busy_ms()}", queue.longest.with_commas()] + times)
   }
 
-  layout("Waits", ["node", ">busy", ">longest queue", ">median", ">99%", ">slowest"], rows)
+  headings: List<Text> = ["node", ">busy", ">longest queue", ">median", ">99%", ">slowest"]
+  Table { title: "Waits", headings, rows }
 }
 
 // Compares the tail's work with what it would do in a chain that sends it every read.
@@ -146,23 +161,57 @@ fn route(answer: Answer) -> Text {
   }
 }
 
-fn describe(content: Content) -> Text {
-  match content {
-    :unpublished => "(not published)"
-    :text(text) => "\"{text}\""
-    :taken_down => "(taken down)"
-  }
-}
-
 fn time_or_never(time: Time?) -> Text {
   if time is some(at) { "{at}" } else { "never" }
 }
 
-// A heading that starts with > marks a column that's aligned right.
-fn layout(title: Str, headings: [Str], take rows: List<List<Text>>) -> Text {
-  if rows.is_empty() { return "" }
+// A table with no rows is left out.
+fn Table.write<E>(take self, print: fn(Str) fails E) {
+  if @rows.is_empty() { return }
 
+  print("{@title}\n")
+  laid_out = layout(@headings, take @rows)
+  if @texts.is_empty() {
+    print(laid_out)
+  } else {
+    lines = laid_out.lines()
+    print("{lines[0]}\n")
+    for row, content in @texts {
+      print(lines[row + 1].trim_suffix(text_placeholder))
+      write_content(content, print)
+    }
+  }
+
+  print("\n")
+}
+
+fn layout(headings: [Text], take rows: List<List<Text>>) -> Text {
   alignments = headings.map(heading => if heading.starts_with(">") { Align.right } else { :left })
   rows.insert(0, headings.map(heading => "{heading.trim_prefix(">")}"))
-  "{title}\n{unicode.format_table(rows, alignments)}"
+  unicode.format_table(rows, alignments)
+}
+
+// Ends a row with its story's text.
+fn write_content<E>(content: Content, print: fn(Str) fails E) {
+  match content {
+    :unpublished => print("(not published)\n")
+    :taken_down => print("(taken down)\n")
+    :text(text) => {
+      print("\"")
+      write_safely(text, print)
+      print("\"\n")
+    }
+  }
+}
+
+// Leaves out the invisible direction marks, and replaces whatever else isn't safe to print.
+fn write_safely<E>(text: Str, print: fn(Str) fails E) {
+  var rest = text
+  loop {
+    (safe, after) = unicode.split_prefix_where(rest, c => not c.is_unsafe_to_print())
+    print(safe)
+    unsafe = after.chars.first() else return
+    if unsafe is not '\u{200e}' | '\u{200f}' | '\u{61c}' { print("\u{fffd}") }
+    rest = after[unsafe.utf8_size()..]
+  }
 }
