@@ -1123,3 +1123,101 @@ test "a name may have a joiner, and a text or a comment may have a direction mar
     expect run_command("", input: input) == CommandResult { stdout: expected }
   })
 }
+
+test "crowds wait for one story after another, and then for the first again" with scenarios {
+  input = """
+    chain a b
+    1000 publish s1 Text
+    1000 crowd s1 20000 over 10
+    2000 publish s2 Text
+    2000 crowd s2 20000 over 10
+    3000 publish s3 Text
+    3000 crowd s3 20000 over 10
+    4000 correct s1 Again
+    4000 crowd s1 20000 over 10
+    """
+  expected = """
+    Edits
+    story  version  sent  committed  acknowledged  text
+    s1     v1       1000       1010          1020  "Text"
+    s1     v2       4000       4010          4020  "Again"
+    s2     v1       2000       2010          2020  "Text"
+    s3     v1       3000       3010          3020  "Text"
+
+    Crowds
+    crowd  story  version   reads  asked tail  started     text
+     1000  s1     v0       10,000           0  1000..1009  (not published)
+     1000  s1     v1       10,000      10,000  1000..1009  "Text"
+     2000  s2     v0       10,000           0  2000..2009  (not published)
+     2000  s2     v1       10,000      10,000  2000..2009  "Text"
+     3000  s3     v0       10,000           0  3000..3009  (not published)
+     3000  s3     v1       10,000      10,000  3000..3009  "Text"
+     4000  s1     v1       10,000           0  4000..4009  "Text"
+     4000  s1     v2       10,000      10,000  4000..4009  "Again"
+
+    Retained versions
+    time  story  node  committed  pending
+    4020  s1     a     v2         -
+    4020  s1     b     v2         -
+    4020  s2     a     v1         -
+    4020  s2     b     v1         -
+    4020  s3     a     v1         -
+    4020  s3     b     v1         -
+
+    Load
+    node   reads  direct  asked tail  questions  messages  most versions
+    a     40,000       0      40,000          0         8              2
+    b     40,000  40,000           0          4         8              1
+
+    The tail served 40,000 of 80,000 reads, and answered 4 questions.
+
+    """
+  with_tool(() => {
+    expect run_command("--share-questions", input: input) == CommandResult { stdout: expected }
+  })
+}
+
+test "queues fill one after another, and then the first fills again" with scenarios {
+  input = """
+    chain 1 2 3
+    10000 cost reads 0
+    10000 cost reads 1 at 1
+    10000 crowd s 60000 over 0
+    20000 cost reads 0
+    20000 cost reads 1 at 2
+    20000 crowd s 60000 over 0
+    30000 cost reads 0
+    30000 cost reads 1 at 3
+    30000 crowd s 60000 over 0
+    40000 cost reads 0
+    40000 cost reads 1 at 1
+    40000 crowd s 60000 over 0
+    """
+  expected = """
+    Crowds
+    crowd  story  version   reads  asked tail  started       text
+    10000  s      v0       60,000           0  10000..10000  (not published)
+    20000  s      v0       60,000           0  20000..20000  (not published)
+    30000  s      v0       60,000           0  30000..30000  (not published)
+    40000  s      v0       60,000           0  40000..40000  (not published)
+
+    Load
+    node   reads  direct  asked tail  questions  messages  most versions
+    1     80,000  80,000           0          0         0              1
+    2     80,000  80,000           0          0         0              1
+    3     80,000  80,000           0          0         0              1
+
+    Waits
+    node  busy  longest queue  median  99%  slowest
+    1       40         19,001       0   19       20
+    2       20         19,001       0   19       20
+    3       20         19,001       0   19       20
+
+    The tail served 80,000 of 240,000 reads, and answered 0 questions.
+    Half of the reads took at most 0 ms, 99% at most 19 ms, and the slowest 20 ms.
+
+    """
+  with_tool(() => {
+    expect run_command("", input: input) == CommandResult { stdout: expected }
+  })
+}
