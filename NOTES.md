@@ -18,7 +18,7 @@
 15. A reply serves every read that's waiting for it, with one exception. If a read came after the question was sent, and its node then held a version that's still pending once the reply is in, the read waits for the next reply. The node asks again at once, and that reply serves it.
 16. With the same seed, readers, costs and options never change when an edit is committed or acknowledged.
 17. The report prints every accepted name exactly as the script wrote it.
-18. A story's length adds no memory for each row of the report.
+18. Beyond what the report needs, readers and jobs take memory only while they wait, and a story's length adds none for each row.
 
 ## Other rules
 - The tail's reply counts as an acknowledgment for the node that gets it. The node commits the version that the tail names, so a delayed acknowledgment costs the tail a few questions, and not one for each read.

@@ -1,3 +1,5 @@
+import tasks
+
 type Gap = Int where 0 <= it <= 3
 type Cost = Int where 0 <= it <= 2500
 
@@ -60,4 +62,19 @@ test "each job is handled as soon as the costs allow, and no sooner" (drawn: Lis
       List.filled_by(last + 1, first => jobs[first].0 * 1000 + jobs[first..=last].sum(job => job.1))
     expect ends.max().map(end => end / 1000) == time
   }
+}
+
+// The limit leaves room for about half of these queues to be full.
+test "a queue only keeps memory for the jobs that are still waiting" (left: u8) {
+  waiting = tasks.isolated(tasks.Limits { memory: 1 << 20 }, f: () => {
+    var queues = List.filled(10, Queue<Int>())
+    for edit queue in queues {
+      for job in 0..8000 { _ = queue.admit(job, 0, 1000, job) }
+      for due in 1..=8000 - Int(left) { _ = queue.take_first(due) }
+    }
+
+    queues.sum(queue => queue.waiting.size)
+  })
+
+  expect waiting == 10 * Int(left)
 }

@@ -240,6 +240,43 @@ test "with costs, a crowd's readers who never wait take no memory" {
   expect tasks.isolated(limits, f: () => run(plan, 1).reads_started) == 300_000
 }
 
+// Plays the lines once for each number, with that number in place of &. The limit leaves room for
+// one round's readers or versions, but not for 16 bytes each from all the earlier rounds.
+fn play_rounds_in_little_memory(length: Int, rounds: Int, lines: Str, shares: Bool = false) {
+  names = List.filled_by(length, at => "{at + 1}").join(" ")
+  played = List.filled_by(rounds, at => lines.replace("&", "{at + 1}")).join("\n")
+  plan = script.parse("chain {names}\n{played}")
+  limits = tasks.Limits { memory: 1 << 20 }
+  expect tasks.isolated(limits, f: () => run(plan, 1, share_questions: shares).now) > rounds * 1000
+}
+
+test "readers take no memory once they're answered, even if a few others still wait" {
+  cost = each("", "&000 cost questions 1", "&000 cost reads 1")
+  straggler = each(
+    "",
+    "&005 delay acks to 1 by 1000000",
+    """
+      &005 correct s& Again
+      &009 crowd s& 6 over 0
+      &015 delay replies to 1 by 1000000
+      &100 delay replies to 1 by 0
+      """,
+  )
+  lines = "{cost}\n&000 publish s& Text\n&000 crowd s& 4000 over 0\n{straggler}"
+  play_rounds_in_little_memory(2, 40, lines, shares: each(false, true))
+}
+
+test "jobs take no memory once they're handled" {
+  lines = "&000 cost reads 0\n&000 cost reads 10 at &\n&000 crowd s 80000 over 0"
+  play_rounds_in_little_memory(20, 20, lines)
+}
+
+test "versions take no memory once they're discarded, even if another is still pending" {
+  straggler =
+    each("", "&001 delay updates to 40 by 0\n&002 takedown s&\n&381 delay updates to 40 by 1000000")
+  play_rounds_in_little_memory(40, 20, "&000 publish s& Text\n".repeat(100) + straggler)
+}
+
 test "a show takes no time over stories that were only read" {
   reads = List.filled_by(20_000, story => "0 read s{story} at a\n").join("")
   plan = script.parse("chain a\n{reads}{"0 show\n".repeat(20_000)}")
