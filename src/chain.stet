@@ -6,6 +6,7 @@ import ./lobby { Lobby }
 import ./node {
   Action, Answer, Content, Envelope, Node, Position, ReadId, VersionNumber, can_receive, kind_of,
 }
+import ./room { Room }
 
 pub type MessageId = Size
 
@@ -20,6 +21,7 @@ pub type Outcome =
 pub type Network {
   pub readonly in_flight: Map<MessageId, Envelope> = Map(),
   next_id: MessageId = 0,
+  room: Room = Room(),
 }
   claim every id, _ in @in_flight { id < @next_id }
 
@@ -194,6 +196,7 @@ pub fn Chain.deliver(edit self, id: MessageId) -> Outcome {
   // Messages can't go round forever, so they do all arrive if the caller keeps delivering them.
   claim 0 <= @hops_left() < (old self).hops_left()
 
+  @network.room.trim_map(edit @network.in_flight)
   Envelope { to, message } =
     @network.in_flight.swap_remove(id) else panic("a message is only delivered once")
   action = @nodes[to].receive(message)

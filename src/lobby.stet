@@ -4,6 +4,7 @@
 // the tail committed something newer. The node can't tell. But every version passes through the
 // node on its way to the tail, so the newest one that it held when the read came is new enough.
 import ./node { Action, Answer, Node, ReadId, VersionNumber }
+import ./room { Room }
 
 // `newest` is the newest version that the node held when it handled this read.
 pub data Sharer { read: ReadId, newest: VersionNumber }
@@ -17,6 +18,7 @@ pub type Stage =
 pub type Lobby {
   pub readonly stage: Stage = :idle,
   pub readonly sharers: Deque<Sharer> = Deque(),  // oldest first
+  room: Room = Room(),
 }
   claim if @stage is :idle { @sharers.is_empty() }
   claim if @stage is :replied(_, _) { not @sharers.is_empty() }
@@ -48,6 +50,7 @@ pub fn Lobby.has_reply(self) -> Bool { @stage is :replied(_, _) }
 // Answers the read that has waited longest, or asks again if the reply may be too old for it.
 pub fn Lobby.release(edit self, node: Node) -> Action {
   :replied(asked_for, named) = @stage else panic("a reply is only shared once it's in")
+  @room.trim_deque(edit @sharers)
   Sharer { read, newest } = @sharers[0]
   if read < asked_for or newest <= node.committed.number {
     @sharers.remove(0)

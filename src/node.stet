@@ -2,6 +2,7 @@
 // a Node for each.
 //
 // A node knows nothing of time or of the network. Each call returns the one thing to do next.
+import ./room { Room }
 
 // A node's place in the chain. The head is 0.
 pub type Position = Size
@@ -48,6 +49,7 @@ pub type Node {
   pub readonly tail: Position,
   pub readonly committed: Version,
   pub readonly pending: Deque<Version>,  // oldest first
+  room: Room = Room(),
 }
   claim @position <= @tail
   claim if @position == @tail { @pending.is_empty() }
@@ -167,6 +169,7 @@ fn Node.commit(edit self, number: VersionNumber) {
   claim @follows(old self) and @has_learned(old self, number)
 
   while @pending.first() is some(oldest) and oldest.number <= number {
+    @room.trim_deque(edit @pending)
     @committed = @pending.remove(0)
   }
 }

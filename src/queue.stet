@@ -1,6 +1,7 @@
 // One node's queue of jobs, which decides when each is handled. It doesn't know what a job is.
 //
 // `now` and `due` are in milliseconds, like the simulated clock. The work is timed in microseconds.
+import ./room { Room }
 
 pub type Micros = Int where it >= 0
 
@@ -12,6 +13,7 @@ pub data Waiting<T> { job: T, due: Int, order: Size }
 pub type Queue<T> {
   pub readonly waiting: Deque<Waiting<T>> = Deque(),  // in order of arrival
   pub readonly longest: Size = 0,                     // the most jobs that have waited at once
+  room: Room = Room(),
   busy: Micros = 0,
   free_at: Micros = 0,                           // when the last job to arrive finishes
   log: ProofOnly<List<Stint>> = proof_only([]),  // every job so far, in order of arrival
@@ -74,6 +76,7 @@ pub fn Queue.take_first(edit self, now: Int) -> T {
   claim result == (old @waiting).items()[0].job and @waiting.items() == (old @waiting).items()[1..]
   claim @log == old @log
 
+  @room.trim_deque(edit @waiting)
   @waiting.remove(0).job
 }
 

@@ -9,6 +9,7 @@ import ./node {
   Answer, Content, Envelope, MessageKind, Position, ReadId, Version, VersionNumber, kind_of,
 }
 import ./queue { Queue }
+import ./room { Room }
 import ./script { Command, Latency, Number, Script }
 
 // Milliseconds since the start.
@@ -48,6 +49,7 @@ pub type Story {
   pub readonly edits: List<Edit> = [],  // version 1 comes first
   chain: Chain,
   open_reads: Map<ReadId, Read> = Map(),  // the ones that are waiting for the tail
+  open_reads_room: Room = Room(),
 }
   claim every id, _ in @open_reads { id < @chain.next_read }
 
@@ -109,6 +111,7 @@ pub type Simulation {
   story_ids: Map<Text, StoryId> = Map(),
   edited: List<StoryId> = [],  // leaves out the stories that were only read
   agenda: Heap<Appointment> = Heap(),
+  agenda_room: Room = Room(),
   scheduled: Size = 0,
   reads_started: Size = 0,
 }
@@ -165,6 +168,7 @@ fn Simulation.run_until(edit self, time: Time) {
   while @agenda.peek() is some(first) and first.time <= time {
     invariant if (old self).forgets_nothing() { @forgets_nothing() }
 
+    @agenda_room.trim_heap(edit @agenda)
     due = @agenda.pop(is_sooner) else panic("the agenda has a first item")
     @now = due.time
     match due.task {
@@ -366,6 +370,7 @@ fn Simulation.follow(edit self, id: StoryId, position: Position, take outcome: O
       @schedule(arrival, :deliver(id, message))
     }
     :answered(answer) => {
+      story.open_reads_room.trim_map(edit story.open_reads)
       read = story.open_reads.swap_remove(answer.read) else panic("a read is only answered once")
       @note_answer(read, answer)
     }
