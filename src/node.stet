@@ -100,7 +100,7 @@ pub fn Node.start_read(self, read: ReadId) -> Action {
   }
 }
 
-pub fn Node.receive(edit self, take message: Message) -> Action {
+pub inline fn Node.receive(edit self, take message: Message) -> Action {
   claim @follows(old self) and not asks_tail(result)
   claim match old message {
     :update(version) if version.number > (old self).newest() => @has_accepted(old self, version)
@@ -152,7 +152,7 @@ pub fn Node.receive(edit self, take message: Message) -> Action {
 }
 
 // The tail commits a new version at once. Any other node holds it as pending, and passes it on.
-fn Node.accept(edit self, take version: Version) -> Action {
+inline fn Node.accept(edit self, take version: Version) -> Action {
   proved require version.number > @newest()
 
   if @position == @tail {

@@ -199,7 +199,7 @@ fn Simulation.perform(edit self, command: Command) {
     :crowd(story, readers, span) => {
       id = @story_id(story)
       @crowds.push((id, Crowd(@now, readers, span)))
-      @schedule_reader(@crowds.size - 1)
+      if readers > 0 { @schedule(@now, :admit_reader(@crowds.size - 1)) }
     }
     :delay(kind, to, extra) => @links.delays[(kind, to)] = extra
     :cost(work, cost) => @costs.set(work, cost)
@@ -230,18 +230,22 @@ fn Simulation.submit(edit self, id: StoryId, content: Content) {
   @follow(id, 0, story.chain.submit(content))
 }
 
-// Only a crowd's next reader is on the agenda, so readers only take memory while they wait.
-fn Simulation.schedule_reader(edit self, id: CrowdId) {
-  if @crowds[id].1.next_arrival() is some(time) { @schedule(time, :admit_reader(id)) }
-}
-
+// Only a crowd's next reader is on the agenda, so readers only take memory while they wait. For
+// speed, one who would come straight off it again is admitted here.
 fn Simulation.admit_reader(edit self, id: CrowdId) {
   claim @unaccounted() == (old self).unaccounted()
   claim if (old self).forgets_nothing() { @forgets_nothing() }
 
-  position = @crowds[id].1.admit(@names.size)
-  @start_read(@crowds[id].0, position, id)
-  @schedule_reader(id)
+  loop {
+    invariant if (old self).forgets_nothing() { @forgets_nothing() }
+
+    position = @crowds[id].1.admit(@names.size)
+    @start_read(@crowds[id].0, position, id)
+    arrival = @crowds[id].1.next_arrival() else return
+    if arrival > @now or (@agenda.peek() is some(first) and first.time <= @now) {
+      return @schedule(arrival, :admit_reader(id))
+    }
+  }
 }
 
 fn Simulation.start_read(edit self, id: StoryId, chosen: Position, crowd: CrowdId?) {
@@ -355,7 +359,7 @@ fn Simulation.share_reply(edit self, id: StoryId, position: Position) {
 }
 
 // Records what a node has just done, and schedules the arrival of any message that it sent.
-fn Simulation.follow(edit self, id: StoryId, position: Position, take outcome: Outcome) {
+inline fn Simulation.follow(edit self, id: StoryId, position: Position, take outcome: Outcome) {
   claim @unaccounted() == (old self).unaccounted()
   claim if (old self).forgets_only(id, old outcome) { @forgets_nothing() }
   claim if (old self).is_sharing(id, old outcome, position) { @is_sharing(id, none, position) }
