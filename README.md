@@ -134,7 +134,9 @@ A run's size has no limit, so a large enough script can use up the memory. Rough
 - A job takes about 115 bytes while it's in a queue. With costs, each different time that a node's reads took adds about 85 bytes until the end. So a million readers in one queue take up to 0.2 GB, and under a second.
 - A crowd's readers who never wait take none.
 - A single read, or a crowd that gets one version, takes about 600 bytes for its line and its row in the report, however long the story is.
-- A story takes 1 KB, plus 75 bytes for each node, even if it's only read. With one edit, it takes about 500 bytes for each node, counting its rows in the report. So on 1,000 nodes, 10,000 stories that are only read take 0.7 GB, and 1,000 published ones take 0.5 GB. `--share-questions` adds about 65 bytes for each story and node.
+- A story takes 1 KB, plus 80 bytes for each node, even if it's only read. With one edit, it takes about 500 bytes for each node, counting its rows in the report. So on 1,000 nodes, 10,000 stories that are only read take 0.8 GB, and 1,000 published ones take 0.5 GB. `--share-questions` adds about 70 bytes for each story and node.
+
+The memory for readers, jobs and pending versions is given back in steps as they leave, whenever seven eighths of the room that a story or a node has for them is unused. So bursts that come one after another don't add up, even for different stories or at different nodes.
 
 ## What's proved
 These hold for a story on a chain of any length, whatever order its messages arrive in, and even if some never do. They hold whether or not reads share questions:
@@ -173,11 +175,11 @@ It's also proved that a script is refused if it has a delay that can't apply, su
 - That a name with a space in it is refused. This is tried for each such character, in each name on each kind of line.
 - That the report prints every accepted name exactly, and that a name is only refused for the characters given above. This is tried for every character in Unicode.
 - The messages for mistakes, the exit codes, and that large scripts finish, including a million reads or questions in one queue, and a million readers who share one reply.
-- That a crowd's readers who never wait take no memory.
+- That a crowd's readers who never wait take no memory, and that readers, jobs and pending versions give theirs back when they stop waiting. slow/memory.sh, which is run by hand, measures the built program's peaks.
 - That a story's length doesn't add to the cost of each read or the memory for each row, and that no kind of line slows down with the lines before it.
 
 ## What's checked at run time
 Indexes and arithmetic that aren't proved safe, that a message is in flight when it's delivered, that a waiting job is handled just when it's due, that a reply is in when it's shared, and that an answer belongs to a read that's still open. If one of these failed, the program would stop without a report.
 
 ## The code
-src/node.stet has the rules that each node follows, and src/lobby.stet those for sharing its questions. src/chain.stet joins the nodes, and proves the promises about them, in the terms of src/history.stet. src/queue.stet decides when a node gets to each job, and proves the promises about that. src/simulation.stet decides when each message arrives, and proves how a run ends. src/drawn.tests draws scripts, and src/model.tests is the plain model, which has to change whenever a rule or the report does.
+src/node.stet has the rules that each node follows, and src/lobby.stet those for sharing its questions. src/chain.stet joins the nodes, and proves the promises about them, in the terms of src/history.stet. src/queue.stet decides when a node gets to each job, and proves the promises about that. src/simulation.stet decides when each message arrives, and proves how a run ends. src/room.stet decides when a collection gives memory back. src/drawn.tests draws scripts, and src/model.tests is the plain model, which has to change whenever a rule or the report does.
