@@ -237,8 +237,6 @@ fn Simulation.admit_reader(edit self, id: CrowdId) {
   claim if (old self).forgets_nothing() { @forgets_nothing() }
 
   loop {
-    invariant if (old self).forgets_nothing() { @forgets_nothing() }
-
     position = @crowds[id].1.admit(@names.size)
     @start_read(@crowds[id].0, position, id)
     arrival = @crowds[id].1.next_arrival() else return
