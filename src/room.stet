@@ -1,6 +1,5 @@
 // A collection keeps the memory that it has grown to, however few items are left. So each one that
 // fills and empties during a run has a Room beside it, and is trimmed before each item leaves.
-import hint
 
 // A collection may keep this many, so that a trickle of items never has to allocate.
 const least_slots = 8
@@ -23,16 +22,11 @@ pub inline fn Room.trim_map<K: Key, V>(edit self, edit items: Map<K, V>) {
 }
 
 // Shrinking moves every item that's left, so it waits until only an eighth of the slots are in use.
-// That's a power of two, so a collection that fills again takes no more than it did the first time.
+// That's a power of two, so a collection that fills again grows through the same sizes as before.
 inline fn Room.should_shrink(edit self, size: Size) -> Bool {
-  while size > @slots {
-    hint.cold_path()
-    @slots *= 2
-  }
-
+  while size > @slots { @slots *= 2 }
   if @slots == least_slots or size * 8 > @slots { return false }
 
-  hint.cold_path()
   @slots = max(size, least_slots)
   true
 }
