@@ -1,7 +1,9 @@
 // These tests run the real main on a simulated machine.
-import server/scenarios { CommandResult, run_command, start_command, write_file }
+import server/scenarios { CommandResult, run_command, start_command }
 import ./drawn { busy_draft }
 import ./model { Model }
+
+with scenarios
 
 const correction = """
   chain head middle tail
@@ -16,15 +18,36 @@ const correction = """
   300 read flood at tail
   """
 
-fn with_tool(scene: fn()) {
-  scenarios.run(main, autostart: false, files: [("in", correction)], scene)
+// Runs the command once, on a machine that has just these files.
+pub fn anylink(arguments: Str, input: [u8] = [], files: [(Str, [u8])] = []) -> CommandResult {
+  var ended = CommandResult {}
+  scenarios.run(main, autostart: false, files: files, () => {
+    ended = run_command(arguments, input)
+  })
+
+  ended
+}
+
+// Returns the report for a script that has to play without a complaint.
+pub fn report_of(input: [u8], options: Str = "") -> Text {
+  ended = anylink(options, input)
+  expect ended.exit_code == 0 and ended.stderr == ""
+  ended.stdout
+}
+
+// Returns the message for a script that has to be refused, with no report.
+pub fn mistake_in(input: [u8], options: Str = "") -> Text {
+  ended = anylink(options, input)
+  message = ended.stderr.trim_prefix("anylink: ").trim_suffix("\n")
+  expect ended == refused(1, message)
+  message
 }
 
 fn refused(exit_code: u8, message: Str) -> CommandResult {
   CommandResult { exit_code, stderr: "anylink: {message}\n" }
 }
 
-test "reports a correction and a takedown" with scenarios {
+test "reports a correction and a takedown" {
   expected = """
     Edits
     story  version  sent  committed  acknowledged  text
@@ -58,62 +81,49 @@ test "reports a correction and a takedown" with scenarios {
     The tail served 2 of 5 reads, and answered 2 questions.
 
     """
-  with_tool(() => {
-    expect run_command("in") == CommandResult { stdout: expected }
-    expect run_command("", input: correction) == CommandResult { stdout: expected }
-    expect run_command("", input: "\u{feff}" + correction.replace("\n", "\r\n")).stdout == expected
-  })
+  expect anylink("in", files: [("in", correction)]) == CommandResult { stdout: expected }
+  expect report_of(correction) == expected
+  expect report_of("\u{feff}" + correction.replace("\n", "\r\n")) == expected
 }
 
-test "each kind of bad input has its message and exit code" with scenarios {
-  with_tool(() => {
-    expect run_command("x") == refused(2, "\"x\": no such file or folder")
-    expect run_command("", input: "") == refused(1, "the script has no `chain` line")
-    expect run_command("", input: "chain a\n0 read s at b")
-      == refused(1, "line 2: the chain has no node called b")
-    write_file("binary", [u8(0xff)])
-    expect run_command("binary") == refused(1, "the script isn't UTF-8")
-    expect run_command("--fast in") == refused(2, "unknown option --fast (see --help)")
-    expect run_command("--seed x in") == refused(2, "--seed has to be an integer (see --help)")
-    expect run_command("--help").stdout.contains("usage")
-  })
+test "each kind of bad input has its message and exit code" {
+  expect anylink("x") == refused(2, "\"x\": no such file or folder")
+  expect mistake_in("") == "the script has no `chain` line"
+  expect mistake_in("chain a\n0 read s at b") == "line 2: the chain has no node called b"
+  expect anylink("binary", files: [("binary", [u8(0xff)])]) == refused(1, "the script isn't UTF-8")
+  expect anylink("--fast in") == refused(2, "unknown option --fast (see --help)")
+  expect anylink("--seed x in") == refused(2, "--seed has to be an integer (see --help)")
+  expect anylink("--help").stdout.contains("usage")
 }
 
-test "a story's text can't send commands to the terminal" with scenarios {
-  with_tool(() => {
-    printed = run_command("", input: "chain a\n0 publish s \u{1b}[2J\n0 read s at a").stdout
-    expect printed.contains("[2J") and not printed.contains("\u{1b}")
-  })
+test "a story's text can't send commands to the terminal" {
+  printed = report_of("chain a\n0 publish s \u{1b}[2J\n0 read s at a")
+  expect printed.contains("[2J") and not printed.contains("\u{1b}")
 }
 
-test "a reader that goes away ends the tool with 141" with scenarios {
-  with_tool(() => {
+test "a reader that goes away ends the tool with 141" {
+  scenarios.run(main, autostart: false, files: [("in", correction)], () => {
     process = start_command("in")
     process.close_output()
     expect process.wait_for_exit(1m) == 141
   })
 }
 
-test "a seed repeats its run" with scenarios {
+test "a seed repeats its run" {
   input = correction.replace("middle tail", "middle tail\nlatency 1..90")
-  with_tool(() => {
-    first = run_command("--seed 5", input: input)
-    expect first.exit_code == 0 and first == run_command("--seed 5", input: input)
-    expect first != run_command("--seed 6", input: input)
-  })
+  first = report_of(input, "--seed 5")
+  expect first == report_of(input, "--seed 5")
+  expect first != report_of(input, "--seed 6")
 }
 
-test "the command prints the model's report for the seed that it's given" with scenarios {
+test "the command prints the model's report for the seed that it's given" {
   plan = drawn.Draft { ..busy_draft(0), jitter: 30 }.plan()
-  with_tool(() => {
-    for (options, seed) in [("", 1), ("--seed 7", 7), ("--seed -3", -3)] {
-      expect run_command(options, input: plan.script)
-        == CommandResult { stdout: Model(plan, seed).report() }
-    }
-  })
+  for (options, seed) in [("", 1), ("--seed 7", 7), ("--seed -3", -3)] {
+    expect report_of(plan.script, options) == Model(plan, seed).report()
+  }
 }
 
-test "a crowd is spread over the nodes, and reported by version" with scenarios {
+test "a crowd is spread over the nodes, and reported by version" {
   input = "chain a b\n0 publish s Wrong\n100 crowd s 100 over 100\n150 correct s Right"
 
   // The head holds v2 as pending from 150 to 170, and the tail commits it at 160. The head's read
@@ -124,11 +134,9 @@ test "a crowd is spread over the nodes, and reported by version" with scenarios 
       100  s      v1          56           0  100..159  "Wrong"
       100  s      v2          44           9  152..199  "Right"
     """
-  with_tool(() => {
-    printed = run_command("", input: input).stdout
-    expect printed.contains(expected)
-    expect printed.ends_with("The tail served 50 of 100 reads, and answered 9 questions.\n")
-  })
+  printed = report_of(input)
+  expect printed.contains(expected)
+  expect printed.ends_with("The tail served 50 of 100 reads, and answered 9 questions.\n")
 }
 
 const correction_example: [u8] = embed "../examples/correction.txt"
@@ -136,21 +144,17 @@ const breaking_story_example: [u8] = embed "../examples/breaking-story.txt"
 const overload_example: [u8] = embed "../examples/overload.txt"
 const often_corrected_example: [u8] = embed "../examples/often-corrected.txt"
 
-test "the examples show what their comments say" with scenarios {
-  with_tool(() => {
-    write_file("correction", correction_example)
-    expect run_command("correction").stdout.contains("""
-        105  125  london  quake  v1       tail named v1             "Quake kills 40"
-        125  125  oslo    quake  v2       direct                    "Quake injures 40"
-        126  146  paris   quake  v2       tail named v2             "Quake injures 40"
-        501  621  london  quake  v3       tail named v2, discarded  (taken down)
-      """)
-    write_file("breaking", breaking_story_example)
-    expect run_command("breaking").stdout.contains("The tail served 200,000 of 1,000,000 reads")
-  })
+test "the examples show what their comments say" {
+  expect report_of(correction_example).contains("""
+      105  125  london  quake  v1       tail named v1             "Quake kills 40"
+      125  125  oslo    quake  v2       direct                    "Quake injures 40"
+      126  146  paris   quake  v2       tail named v2             "Quake injures 40"
+      501  621  london  quake  v3       tail named v2, discarded  (taken down)
+    """)
+  expect report_of(breaking_story_example).contains("The tail served 200,000 of 1,000,000 reads")
 }
 
-test "the breaking story's waits are as README.md shows them, both ways" with scenarios {
+test "the breaking story's waits are as README.md shows them, both ways" {
   set_time_limit(120s)
   every_node = """
     Waits
@@ -178,14 +182,11 @@ test "the breaking story's waits are as README.md shows them, both ways" with sc
     Half of the reads took at most 15000 ms, 99% at most 29700 ms, and the slowest 30001 ms.
 
     """
-  with_tool(() => {
-    write_file("overload", overload_example)
-    expect run_command("overload").stdout.ends_with(every_node)
-    expect run_command("--tail-only overload").stdout.ends_with(tail_only)
-  })
+  expect report_of(overload_example).ends_with(every_node)
+  expect report_of(overload_example, "--tail-only").ends_with(tail_only)
 }
 
-test "sharing questions saves what README.md shows" with scenarios {
+test "sharing questions saves what README.md shows" {
   alone = """
     Waits
     node    busy  longest queue  median  99%  slowest
@@ -212,35 +213,27 @@ test "sharing questions saves what README.md shows" with scenarios {
     Half of the reads took at most 8 ms, 99% at most 40 ms, and the slowest 40 ms.
 
     """
-  with_tool(() => {
-    write_file("often", often_corrected_example)
-    expect run_command("often").stdout.ends_with(alone)
-    expect run_command("--share-questions often").stdout.ends_with(sharing)
-  })
+  expect report_of(often_corrected_example).ends_with(alone)
+  expect report_of(often_corrected_example, "--share-questions").ends_with(sharing)
 }
 
-test "a delay that can't apply is refused, with the reason" with scenarios {
-  with_tool(() => {
-    slow_acks =
-      "chain london oslo paris\n0 delay acks to paris by 5000\n0 publish quake Quake kills 40\n"
-    expect run_command("", input: slow_acks) == refused(
-      1,
-      "line 2: no acks go to the tail. To slow the ones that it sends, delay acks to oslo",
-    )
-    no_delay =
-      "chain london oslo paris\n0 publish quake Quake kills 40\n5 delay questions to oslo by 0\n"
-    expect run_command("", input: no_delay)
-      == refused(1, "line 3: questions only go to the tail, which is paris")
-    expect run_command("", input: "chain london oslo\n0 delay updates to london by 20\n")
-      == refused(1, "line 2: no updates go to the head, which gets its edits from the editors")
-    expect run_command("", input: "chain london oslo\n0 delay replies to oslo by 20\n")
-      == refused(1, "line 2: no replies go to the tail, which never has to ask")
-    expect run_command("", input: "chain solo\n0 delay acks to solo by 20\n")
-      == refused(1, "line 2: a chain of one node sends no messages, so there's nothing to delay")
-  })
+test "a delay that can't apply is refused, with the reason" {
+  slow_acks =
+    "chain london oslo paris\n0 delay acks to paris by 5000\n0 publish quake Quake kills 40\n"
+  expect mistake_in(slow_acks)
+    == "line 2: no acks go to the tail. To slow the ones that it sends, delay acks to oslo"
+  no_delay =
+    "chain london oslo paris\n0 publish quake Quake kills 40\n5 delay questions to oslo by 0\n"
+  expect mistake_in(no_delay) == "line 3: questions only go to the tail, which is paris"
+  expect mistake_in("chain london oslo\n0 delay updates to london by 20\n")
+    == "line 2: no updates go to the head, which gets its edits from the editors"
+  expect mistake_in("chain london oslo\n0 delay replies to oslo by 20\n")
+    == "line 2: no replies go to the tail, which never has to ask"
+  expect mistake_in("chain solo\n0 delay acks to solo by 20\n")
+    == "line 2: a chain of one node sends no messages, so there's nothing to delay"
 }
 
-test "each kind of message can be delayed on its way to a node that gets it" with scenarios {
+test "each kind of message can be delayed on its way to a node that gets it" {
   input = """
     chain london oslo paris
     0 delay acks to oslo by 500
@@ -275,12 +268,10 @@ test "each kind of message can be delayed on its way to a node that gets it" wit
     The tail served 0 of 1 read, and answered 1 question.
 
     """
-  with_tool(() => {
-    expect run_command("", input: input) == CommandResult { stdout: expected }
-  })
+  expect report_of(input) == expected
 }
 
-test "a takedown after a lone carriage return is played" with scenarios {
+test "a takedown after a lone carriage return is played" {
   input = "# drill\rchain london oslo\r\n0 publish quake Quake kills 40\r50 takedown quake\n100 read quake at london\r"
   expected = """
     Edits
@@ -305,33 +296,24 @@ test "a takedown after a lone carriage return is played" with scenarios {
     The tail served 0 of 1 read, and answered 0 questions.
 
     """
-  with_tool(() => {
-    expect run_command("", input: input.trim_prefix("# drill\r"))
-      == CommandResult { stdout: expected }
-    expect run_command("", input: input) == CommandResult { stdout: expected }
-  })
+  expect report_of(input.trim_prefix("# drill\r")) == expected
+  expect report_of(input) == expected
 }
 
-test "a lone carriage return counts in a mistake's line number" with scenarios {
-  with_tool(() => {
-    expect run_command("", input: "chain solo\r\n\r# one node\r0 delay questions to solo by 20\n")
-      == refused(1, "line 4: a chain of one node sends no messages, so there's nothing to delay")
-  })
+test "a lone carriage return counts in a mistake's line number" {
+  expect mistake_in("chain solo\r\n\r# one node\r0 delay questions to solo by 20\n")
+    == "line 4: a chain of one node sends no messages, so there's nothing to delay"
 }
 
-test "a no-break space doesn't join two words into a name" with scenarios {
-  with_tool(() => {
-    pasted = "chain london oslo\n0 publish quake\u{a0}Quake kills 40\n100 read quake at london\n"
-    expect run_command("", input: pasted)
-      == refused(1, "line 2: a name can't contain a space, but `quake\u{a0}Quake` has U+00A0")
-    expect run_command(
-      "",
-      input: "chain london\u{3000}oslo paris\n0 publish quake Quake kills 40\n",
-    ) == refused(1, "line 1: a name can't contain a space, but `london\u{3000}oslo` has U+3000")
-  })
+test "a no-break space doesn't join two words into a name" {
+  pasted = "chain london oslo\n0 publish quake\u{a0}Quake kills 40\n100 read quake at london\n"
+  expect mistake_in(pasted)
+    == "line 2: a name can't contain a space, but `quake\u{a0}Quake` has U+00A0"
+  expect mistake_in("chain london\u{3000}oslo paris\n0 publish quake Quake kills 40\n")
+    == "line 1: a name can't contain a space, but `london\u{3000}oslo` has U+3000"
 }
 
-test "--tail-only sends single readers and crowds to the tail" with scenarios {
+test "--tail-only sends single readers and crowds to the tail" {
   input = """
     chain london oslo
     0 publish quake Quake kills 40
@@ -365,31 +347,23 @@ test "--tail-only sends single readers and crowds to the tail" with scenarios {
     The tail served 4 of 4 reads, and answered 0 questions.
 
     """
-  with_tool(() => {
-    expect run_command("--tail-only", input: input) == CommandResult { stdout: expected }
-  })
+  expect report_of(input, "--tail-only") == expected
 }
 
-test "--tail-only doesn't excuse a read at a node that isn't there" with scenarios {
-  with_tool(() => {
-    expect run_command("--tail-only", input: "chain a\n0 read s at b")
-      == refused(1, "line 2: the chain has no node called b")
-  })
+test "--tail-only doesn't excuse a read at a node that isn't there" {
+  expect mistake_in("chain a\n0 read s at b", "--tail-only")
+    == "line 2: the chain has no node called b"
 }
 
-test "a cost for questions that never come is refused, with or without --tail-only" with scenarios {
+test "a cost for questions that never come is refused, with or without --tail-only" {
   options = each("", "--tail-only")
-  with_tool(() => {
-    off_tail = "chain london paris oslo\n0 cost questions 5\n0 cost questions 0 at paris\n"
-    expect run_command(options, input: off_tail)
-      == refused(1, "line 3: questions only go to the tail, which is oslo")
-    expect run_command(options, input: "chain oslo\n0 cost reads 5\n0 cost questions 5\n")
-      == refused(1, "line 3: a chain of one node has no questions, since the tail never has to ask")
-  })
+  off_tail = "chain london paris oslo\n0 cost questions 5\n0 cost questions 0 at paris\n"
+  expect mistake_in(off_tail, options) == "line 3: questions only go to the tail, which is oslo"
+  expect mistake_in("chain oslo\n0 cost reads 5\n0 cost questions 5\n", options)
+    == "line 3: a chain of one node has no questions, since the tail never has to ask"
 }
 
-test "reads of all stories share a node's queue, and one that costs 0 waits its turn"
-    with scenarios {
+test "reads of all stories share a node's queue, and one that costs 0 waits its turn" {
   input = """
     chain london oslo
     0  publish quake Quake kills 40
@@ -441,12 +415,10 @@ test "reads of all stories share a node's queue, and one that costs 0 waits its 
     Half of the reads took at most 0 ms, 99% at most 1 ms, and the slowest 1 ms.
 
     """
-  with_tool(() => {
-    expect run_command("", input: input) == CommandResult { stdout: expected }
-  })
+  expect report_of(input) == expected
 }
 
-test "a takedown isn't stuck behind readers, and they get it" with scenarios {
+test "a takedown isn't stuck behind readers, and they get it" {
   input = """
     chain london paris oslo
     0   publish quake Quake kills 40
@@ -492,12 +464,10 @@ test "a takedown isn't stuck behind readers, and they get it" with scenarios {
     Half of the reads took at most 50 ms, 99% at most 60 ms, and the slowest 60 ms.
 
     """
-  with_tool(() => {
-    expect run_command("", input: input) == CommandResult { stdout: expected }
-  })
+  expect report_of(input) == expected
 }
 
-test "a question waits behind the tail's reads, and gets the version of its turn" with scenarios {
+test "a question waits behind the tail's reads, and gets the version of its turn" {
   input = """
     chain london oslo
     0   cost reads 20000 at oslo
@@ -541,9 +511,7 @@ test "a question waits behind the tail's reads, and gets the version of its turn
     Half of the reads took at most 40 ms, 99% at most 50 ms, and the slowest 50 ms.
 
     """
-  with_tool(() => {
-    expect run_command("", input: input) == CommandResult { stdout: expected }
-  })
+  expect report_of(input) == expected
 }
 
 const costly_crowd = """
@@ -556,7 +524,7 @@ const costly_crowd = """
   150 read quake at london
   """
 
-test "a crowd's waits are counted exactly" with scenarios {
+test "a crowd's waits are counted exactly" {
   expected = """
     Edits
     story  version  sent  committed  acknowledged  text
@@ -594,12 +562,10 @@ test "a crowd's waits are counted exactly" with scenarios {
     Half of the reads took at most 0 ms, 99% at most 22 ms, and the slowest 22 ms.
 
     """
-  with_tool(() => {
-    expect run_command("", input: costly_crowd) == CommandResult { stdout: expected }
-  })
+  expect report_of(costly_crowd) == expected
 }
 
-test "the same crowd overloads a tail that serves alone" with scenarios {
+test "the same crowd overloads a tail that serves alone" {
   expected = """
     Edits
     story  version  sent  committed  acknowledged  text
@@ -637,24 +603,20 @@ test "the same crowd overloads a tail that serves alone" with scenarios {
     Half of the reads took at most 70 ms, 99% at most 139 ms, and the slowest 141 ms.
 
     """
-  with_tool(() => {
-    expect run_command("--tail-only", input: costly_crowd) == CommandResult { stdout: expected }
-  })
+  expect report_of(costly_crowd, "--tail-only") == expected
 }
 
-test "any cost line brings the table of waits, but only reads bring the last line" with scenarios {
-  with_tool(() => {
-    expect run_command("", input: "chain a\n0 cost reads 0").stdout.ends_with("""
-      Waits
-      node  busy  longest queue  median  99%  slowest
-      a        0              0       -    -        -
+test "any cost line brings the table of waits, but only reads bring the last line" {
+  expect report_of("chain a\n0 cost reads 0").ends_with("""
+    Waits
+    node  busy  longest queue  median  99%  slowest
+    a        0              0       -    -        -
 
-      The tail served 0 of 0 reads, and answered 0 questions.
+    The tail served 0 of 0 reads, and answered 0 questions.
 
-      """)
-    late_cost = "chain a b\n0 publish s Text\n1 read s at a\n900 cost reads 0"
-    expect run_command("", input: late_cost).stdout.ends_with("and the slowest 20 ms.\n")
-  })
+    """)
+  late_cost = "chain a b\n0 publish s Text\n1 read s at a\n900 cost reads 0"
+  expect report_of(late_cost).ends_with("and the slowest 20 ms.\n")
 }
 
 const three_waiting = """
@@ -667,7 +629,7 @@ const three_waiting = """
   133 read quake at london
   """
 
-test "reads that wait at one node share a question" with scenarios {
+test "reads that wait at one node share a question" {
   expected = """
     Edits
     story  version  sent  committed  acknowledged  text
@@ -696,13 +658,10 @@ test "reads that wait at one node share a question" with scenarios {
     The tail served 0 of 4 reads, and answered 1 question.
 
     """
-  with_tool(() => {
-    expect run_command("--share-questions", input: three_waiting)
-      == CommandResult { stdout: expected }
-  })
+  expect report_of(three_waiting, "--share-questions") == expected
 }
 
-test "without --share-questions, each of those reads asks for itself" with scenarios {
+test "without --share-questions, each of those reads asks for itself" {
   expected = """
     Edits
     story  version  sent  committed  acknowledged  text
@@ -731,12 +690,10 @@ test "without --share-questions, each of those reads asks for itself" with scena
     The tail served 0 of 4 reads, and answered 3 questions.
 
     """
-  with_tool(() => {
-    expect run_command("", input: three_waiting) == CommandResult { stdout: expected }
-  })
+  expect report_of(three_waiting) == expected
 }
 
-test "--share-questions changes nothing with --tail-only" with scenarios {
+test "--share-questions changes nothing with --tail-only" {
   expected = """
     Edits
     story  version  sent  committed  acknowledged  text
@@ -765,13 +722,10 @@ test "--share-questions changes nothing with --tail-only" with scenarios {
     The tail served 4 of 4 reads, and answered 0 questions.
 
     """
-  with_tool(() => {
-    expect run_command("--share-questions --tail-only", input: three_waiting)
-      == CommandResult { stdout: expected }
-  })
+  expect report_of(three_waiting, "--share-questions --tail-only") == expected
 }
 
-test "nodes don't share questions with each other, and neither do stories" with scenarios {
+test "nodes don't share questions with each other, and neither do stories" {
   input = """
     chain london paris oslo
     0 delay acks to paris by 200
@@ -817,12 +771,10 @@ test "nodes don't share questions with each other, and neither do stories" with 
     The tail served 0 of 6 reads, and answered 3 questions.
 
     """
-  with_tool(() => {
-    expect run_command("--share-questions", input: input) == CommandResult { stdout: expected }
-  })
+  expect report_of(input, "--share-questions") == expected
 }
 
-test "once a reply is in, the node is free to ask again" with scenarios {
+test "once a reply is in, the node is free to ask again" {
   input = """
     chain london oslo
     0 publish quake Quake kills 40
@@ -858,13 +810,10 @@ test "once a reply is in, the node is free to ask again" with scenarios {
     The tail served 0 of 3 reads, and answered 2 questions.
 
     """
-  with_tool(() => {
-    expect run_command("--share-questions", input: input) == CommandResult { stdout: expected }
-  })
+  expect report_of(input, "--share-questions") == expected
 }
 
-test "an ack doesn't release the reads that wait, but a new one is answered directly"
-    with scenarios {
+test "an ack doesn't release the reads that wait, but a new one is answered directly" {
   input = """
     chain london oslo
     0 delay replies to london by 100
@@ -899,13 +848,10 @@ test "an ack doesn't release the reads that wait, but a new one is answered dire
     The tail served 0 of 3 reads, and answered 1 question.
 
     """
-  with_tool(() => {
-    expect run_command("--share-questions", input: input) == CommandResult { stdout: expected }
-  })
+  expect report_of(input, "--share-questions") == expected
 }
 
-test "the tail pays once for a shared question, which is out while it's in the queue"
-    with scenarios {
+test "the tail pays once for a shared question, which is out while it's in the queue" {
   input = """
     chain london paris oslo
     0 cost reads 400
@@ -945,12 +891,10 @@ test "the tail pays once for a shared question, which is out while it's in the q
     Half of the reads took at most 25 ms, 99% at most 50 ms, and the slowest 50 ms.
 
     """
-  with_tool(() => {
-    expect run_command("--share-questions", input: input) == CommandResult { stdout: expected }
-  })
+  expect report_of(input, "--share-questions") == expected
 }
 
-test "a whole crowd can share one reply" with scenarios {
+test "a whole crowd can share one reply" {
   input = """
     chain london oslo
     0 delay acks to london by 1000
@@ -979,12 +923,10 @@ test "a whole crowd can share one reply" with scenarios {
     The tail served 200,000 of 400,000 reads, and answered 1 question.
 
     """
-  with_tool(() => {
-    expect run_command("--share-questions", input: input) == CommandResult { stdout: expected }
-  })
+  expect report_of(input, "--share-questions") == expected
 }
 
-test "an option doesn't change a takedown's fate" with scenarios {
+test "an option doesn't change a takedown's fate" {
   input = """
     chain a b c
     latency 5..25
@@ -1002,12 +944,10 @@ test "an option doesn't change a takedown's fate" with scenarios {
     s      v3        105        132           158  "New"
     """
   option = each("", " --share-questions", " --tail-only")
-  with_tool(() => {
-    expect run_command("--seed 2{option}", input: input).stdout.cut_text("\n\n").0 == expected
-  })
+  expect report_of(input, "--seed 2{option}").cut_text("\n\n").0 == expected
 }
 
-test "a crowd's questions don't change a takedown's fate, shared or not" with scenarios {
+test "a crowd's questions don't change a takedown's fate, shared or not" {
   input = """
     chain a b c
     latency 5..25
@@ -1057,14 +997,11 @@ test "a crowd's questions don't change a takedown's fate, shared or not" with sc
     The tail served 1 of 4 reads, and answered 1 question.
 
     """
-  with_tool(() => {
-    expect run_command("--seed 2", input: input) == CommandResult { stdout: start + unshared_load }
-    expect run_command("--seed 2 --share-questions", input: input)
-      == CommandResult { stdout: start + shared_load }
-  })
+  expect report_of(input, "--seed 2") == start + unshared_load
+  expect report_of(input, "--seed 2 --share-questions") == start + shared_load
 }
 
-test "an invisible character doesn't make a second name that looks like the first" with scenarios {
+test "an invisible character doesn't make a second name that looks like the first" {
   (input, line, code) = each(
     (
       "chain a b\n0 publish s Old\n50 publish s\u{200e} New\n100 read s\u{200e} at a\n200 read s at a",
@@ -1079,14 +1016,11 @@ test "an invisible character doesn't make a second name that looks like the firs
       "U+0001",
     ),
   )
-  with_tool(() => {
-    printed = run_command("", input: input)
-    expect printed.exit_code == 1 and printed.stdout == ""
-    expect printed.stderr.starts_with("anylink: line {line}: ") and printed.stderr.contains(code)
-  })
+  message = mistake_in(input)
+  expect message.starts_with("line {line}: ") and message.contains(code)
 }
 
-test "a name may have a joiner, and a text or a comment may have a direction mark" with scenarios {
+test "a name may have a joiner, and a text or a comment may have a direction mark" {
   input = """
     \u{feff}chain a b
     # pasted\u{200e}
@@ -1119,12 +1053,10 @@ test "a name may have a joiner, and a text or a comment may have a direction mar
     The tail served 0 of 1 read, and answered 0 questions.
 
     """
-  with_tool(() => {
-    expect run_command("", input: input) == CommandResult { stdout: expected }
-  })
+  expect report_of(input) == expected
 }
 
-test "crowds wait for one story after another, and then for the first again" with scenarios {
+test "crowds wait for one story after another, and then for the first again" {
   input = """
     chain a b
     1000 publish s1 Text
@@ -1172,12 +1104,10 @@ test "crowds wait for one story after another, and then for the first again" wit
     The tail served 40,000 of 80,000 reads, and answered 4 questions.
 
     """
-  with_tool(() => {
-    expect run_command("--share-questions", input: input) == CommandResult { stdout: expected }
-  })
+  expect report_of(input, "--share-questions") == expected
 }
 
-test "queues fill one after another, and then the first fills again" with scenarios {
+test "queues fill one after another, and then the first fills again" {
   input = """
     chain 1 2 3
     10000 cost reads 0
@@ -1217,7 +1147,5 @@ test "queues fill one after another, and then the first fills again" with scenar
     Half of the reads took at most 0 ms, 99% at most 19 ms, and the slowest 20 ms.
 
     """
-  with_tool(() => {
-    expect run_command("", input: input) == CommandResult { stdout: expected }
-  })
+  expect report_of(input) == expected
 }
