@@ -86,9 +86,11 @@ test "reports a correction and a takedown" {
 }
 
 test "each kind of bad input has its message and exit code" {
-  expect anylink("x") == refused(2, "\"x\": no such file or folder")
+  expect anylink("missing.txt") == refused(2, "\"missing.txt\": no such file or folder")
   expect mistake_in("") == "the script has no `chain` line"
   expect mistake_in("chain a\n0 read s at b") == "line 2: the chain has no node called b"
+  expect mistake_in("chain a b\n0 publish s Libel\n50 takedown s\n60 correct s Sorry\n")
+    == "line 4: s isn't published, or has been taken down"
   expect anylink("binary", files: [("binary", [u8(0xff)])]) == refused(1, "the script isn't UTF-8")
   expect anylink("--fast in") == refused(2, "unknown option --fast (see --help)")
   expect anylink("--seed x in") == refused(2, "--seed has to be an integer (see --help)")

@@ -261,3 +261,35 @@ test "any cost line brings the table of waits, but only reads bring the last lin
   late_cost = "chain a b\n0 publish s Text\n1 read s at a\n900 cost reads 0"
   expect report_of(late_cost).ends_with("and the slowest 20 ms.\n")
 }
+
+test "a cost line after the last message still moves the clock, and brings the table of waits" {
+  input = """
+    chain a b
+    0 publish s Text
+    900 cost reads 250
+    """
+  expected = """
+    Edits
+    story  version  sent  committed  acknowledged  text
+    s      v1          0         10            20  "Text"
+
+    Retained versions
+    time  story  node  committed  pending
+     900  s      a     v1         -
+     900  s      b     v1         -
+
+    Load
+    node  reads  direct  asked tail  questions  messages  most versions
+    a         0       0           0          0         1              2
+    b         0       0           0          0         1              1
+
+    Waits
+    node  busy  longest queue  median  99%  slowest
+    a        0              0       -    -        -
+    b        0              0       -    -        -
+
+    The tail served 0 of 0 reads, and answered 0 questions.
+
+    """
+  expect report_of(input) == expected
+}

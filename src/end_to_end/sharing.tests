@@ -166,6 +166,49 @@ test "once a reply is in, the node is free to ask again" {
   expect report_of(input, "--share-questions") == expected
 }
 
+test "reads that come after a takedown don't share an older reply, and all get the next" {
+  input = """
+    chain a b
+    0 delay acks to a by 500
+    0 delay replies to a by 100
+    0 publish s Libel
+    1 read s at a
+    5 read s at a
+    20 takedown s
+    35 read s at b
+    40 read s at a
+    45 read s at a
+    """
+  expected = """
+    Edits
+    story  version  sent  committed  acknowledged  text
+    s      v1          0         10           520  "Libel"
+    s      v2         20         30           540  (taken down)
+
+    Answers
+    start  end  node  story  version  how            text
+        1  121  a     s      v1       tail named v1  "Libel"
+        5  121  a     s      v1       tail named v1  "Libel"
+       35   35  b     s      v2       direct         (taken down)
+       40  241  a     s      v2       tail named v2  (taken down)
+       45  241  a     s      v2       tail named v2  (taken down)
+
+    Retained versions
+    time  story  node  committed  pending
+     540  s      a     v2         -
+     540  s      b     v2         -
+
+    Load
+    node  reads  direct  asked tail  questions  messages  most versions
+    a         4       0           4          0         4              3
+    b         1       1           0          2         4              1
+
+    The tail served 1 of 5 reads, and answered 2 questions.
+
+    """
+  expect report_of(input, "--share-questions") == expected
+}
+
 test "an ack doesn't release the reads that wait, but a new one is answered directly" {
   input = """
     chain london oslo
