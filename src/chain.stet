@@ -116,7 +116,7 @@ pub fn Chain.submit(edit self, take content: Content) -> Outcome {
   outcome
 }
 
-pub fn Chain.start_read(edit self, position: Position) -> Outcome {
+pub fn Chain.handle_read(edit self, position: Position) -> Outcome {
   require position < @nodes.size
   claim @history
     == recorded((old @history).with_read(old @next_read, tail_version(@nodes)), result, @nodes)
@@ -152,10 +152,10 @@ pub fn Chain.start_read(edit self, position: Position) -> Outcome {
   @history = proof_only(@history.with_read(@next_read, tail_version(@nodes)))
   read = @next_read
   @next_read += 1
-  action = @nodes[position].start_read(read)
+  action = @nodes[position].handle_read(read)
   joins = action is :send(_)
     and not @lobbies.is_empty()
-    and @lobbies[position].join(@nodes[position], read)
+    and @lobbies[position].admit(@nodes[position], read) is :waits
   outcome = if joins { Outcome.joined } else { @network.carry(action) }
   @history = proof_only(recorded(@history, outcome, @nodes))
   outcome

@@ -42,7 +42,7 @@ fn Audit.submit(edit self, content: Content) {
 fn Audit.read(edit self, position: Position) {
   @open_reads[@chain.next_read] = OpenRead { position, oldest_allowed: @newest_known }
   is_clean = @chain.nodes[position].pending.is_empty()
-  outcome = @chain.start_read(position)
+  outcome = @chain.handle_read(position)
   expect (outcome is :answered(_)) == is_clean
   @check(outcome)
 }

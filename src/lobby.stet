@@ -14,6 +14,10 @@ pub type Stage =
   | asking                                       // a question is out
   | replied(read: ReadId, named: VersionNumber)  // its reply is in, and is being shared
 
+pub type Admission =
+  | ask_now  // the lobby hasn't kept the read, so the caller has to send its question
+  | waits
+
 // The read that a question was sent for isn't kept here, since the reply names it.
 pub type Lobby {
   pub readonly stage: Stage = :idle,
@@ -25,18 +29,18 @@ pub type Lobby {
 
 pub fn Lobby.new() -> Lobby { Lobby {} }
 
-// Takes a read for which the node is about to ask the tail. Returns true if it waits here instead.
-// Reads have to be numbered in the order in which they're handled.
-pub fn Lobby.join(edit self, node: Node, read: ReadId) -> Bool {
-  claim result == (old @stage is not :idle)
+// Takes a read for which the node is about to ask the tail. Reads have to be numbered in the order
+// in which they're handled.
+pub fn Lobby.admit(edit self, node: Node, read: ReadId) -> Admission {
+  claim (result is :waits) == (old @stage is not :idle)
 
   if @stage is :idle {
     @stage = :asking
-    return false
+    return :ask_now
   }
 
   @sharers.push_back(Sharer { read, newest: node.newest() })
-  true
+  :waits
 }
 
 // Notes a reply that the node has just received.
@@ -60,7 +64,7 @@ pub fn Lobby.release(edit self, node: Node) -> Action {
 
   // The question is sent for the latest read, so that its reply will do for all the others.
   @stage = :asking
-  node.start_read(@sharers.remove(@sharers.size - 1).read)
+  node.handle_read(@sharers.remove(@sharers.size - 1).read)
 }
 
 // The terms that the chain's claims use.

@@ -7,8 +7,8 @@ fn Head.write(edit self) { _ = @node.submit(:taken_down) }
 
 // Returns none if the read waits in the lobby.
 fn Head.read(edit self, read: ReadId) -> Action? {
-  action = @node.start_read(read)
-  if action is :send(_) and @lobby.join(@node, read) { none } else { action }
+  action = @node.handle_read(read)
+  if action is :send(_) and @lobby.admit(@node, read) is :waits { none } else { action }
 }
 
 // Returns all that the node does when this reply arrives.

@@ -81,7 +81,8 @@ pub fn Node.submit(edit self, take content: Content) -> Action {
   @accept(Version { number: @newest() + 1, content })
 }
 
-pub fn Node.start_read(self, read: ReadId) -> Action {
+// Looks at the story for a reader, who may have arrived earlier and waited in a queue.
+pub fn Node.handle_read(self, read: ReadId) -> Action {
   // With nothing pending, the node answers by itself. Otherwise it asks the tail.
   claim (result is :answer(_)) == @pending.is_empty()
   claim match result {

@@ -32,23 +32,23 @@ test "the head numbers edits, and passes them on" {
 test "the tail commits at once, and names its version when asked" {
   var tail = Node(2, 2)
   expect tail.receive(:update(version(1))) == sent(1, :ack(1))
-  expect tail.start_read(7) == answered(1, none)
+  expect tail.handle_read(7) == answered(1, none)
   expect tail.receive(:question(7, 0)) == sent(0, :reply(7, 1))
 }
 
 test "a node on its own is both head and tail" {
   var node = Node(0, 0)
   expect node.submit(:text(Frozen.of("text 1"))) == :acknowledge(1)
-  expect node.start_read(7) == answered(1, none)
+  expect node.handle_read(7) == answered(1, none)
 }
 
 test "a node asks the tail until nothing is pending" {
   var node = busy_node()
-  expect node.start_read(7) == sent(2, :question(7, 1))
+  expect node.handle_read(7) == sent(2, :question(7, 1))
   expect node.receive(:ack(2)) == sent(0, :ack(2))
-  expect node.start_read(7) == sent(2, :question(7, 1))
+  expect node.handle_read(7) == sent(2, :question(7, 1))
   expect node.receive(:ack(3)) == sent(0, :ack(3))
-  expect node.start_read(7) == answered(3, none)
+  expect node.handle_read(7) == answered(3, none)
 }
 
 test "a node serves the version that the tail names, and not a newer pending one" {

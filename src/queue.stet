@@ -10,6 +10,10 @@ const micros_per_ms = 1000
 // `order` is the caller's, for breaking ties with whatever else is due in that millisecond.
 pub data Waiting<T> { job: T, due: Int, order: Size }
 
+pub type Admission =
+  | handle_now  // the queue hasn't kept the job, so the caller has to handle it at once
+  | waits
+
 pub type Queue<T> {
   pub readonly waiting: Deque<Waiting<T>> = Deque(),  // in order of arrival
   pub readonly longest: Size = 0,                     // the most jobs that have waited at once
@@ -43,14 +47,13 @@ pub fn Queue.new<T>() -> Queue<T> {
   Queue {}
 }
 
-// Takes in a job that arrives now. Returns true if the caller has to handle it at once, and
-// otherwise keeps it.
-pub fn Queue.admit(edit self, take job: T, now: Int, cost: Micros, order: Size) -> Bool {
+// Takes in a job that arrives now.
+pub fn Queue.admit(edit self, take job: T, now: Int, cost: Micros, order: Size) -> Admission {
   require now >= 0
   claim @log == old @log + [Stint { arrived: now * 1000, began: @free_at - cost, cost }]
-  claim result == ((old @waiting).is_empty() and @free_at / 1000 == now)
+  claim (result is :handle_now) == ((old @waiting).is_empty() and @free_at / 1000 == now)
   claim @waiting.items()
-    == if result {
+    == if result is :handle_now {
       (old @waiting).items()
     } else {
       (old @waiting).items() + [Waiting { job: old job, due: @free_at / 1000, order }]
@@ -63,11 +66,11 @@ pub fn Queue.admit(edit self, take job: T, now: Int, cost: Micros, order: Size) 
   @busy += cost
 
   due = @free_at / micros_per_ms
-  if due == now and @waiting.is_empty() { return true }
+  if due == now and @waiting.is_empty() { return :handle_now }
 
   @waiting.push_back(Waiting { job, due, order })
   @longest = max(@longest, @waiting.size)
-  false
+  :waits
 }
 
 // Gives up the job that has waited longest, which the caller has to ask for just when it's due.

@@ -8,7 +8,7 @@ fn play(edit queue: Queue<Int>, jobs: [(Int, Int)]) -> List<Int> {
   var handled = List<Int>()
   for job, (now, cost) in jobs {
     drain(edit queue, now, edit handled)
-    if queue.admit(job, now, cost, job) {
+    if queue.admit(job, now, cost, job) is :handle_now {
       expect job == handled.size
       handled.push(now)
     }
@@ -46,9 +46,9 @@ test "work that's left over from one millisecond delays the next, but idle time 
 
 test "a job doesn't pass one that's due in the same millisecond, but isn't handled yet" {
   var queue = Queue<Int> {}
-  expect not queue.admit(0, 0, 1000, 0) and not queue.admit(1, 1, 0, 1)
+  expect queue.admit(0, 0, 1000, 0) == :waits and queue.admit(1, 1, 0, 1) == :waits
   expect queue.take_first(1) == 0 and queue.take_first(1) == 1
-  expect queue.admit(2, 1, 0, 2)
+  expect queue.admit(2, 1, 0, 2) == :handle_now
 }
 
 // A job can't end until every run of jobs that leads up to it has arrived and been paid for.

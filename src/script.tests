@@ -92,7 +92,7 @@ fn traffic(length: Size) -> Set<(MessageKind, Position)> {
   while chain.network.in_flight.keys().min() is some(id) {
     envelope = chain.network.in_flight[id]
     seen.add((node.kind_of(envelope.message), envelope.to))
-    if envelope.message is :update(_) { _ = chain.start_read(envelope.to - 1) }
+    if envelope.message is :update(_) { _ = chain.handle_read(envelope.to - 1) }
     _ = chain.deliver(id)
   }
 

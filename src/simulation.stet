@@ -227,7 +227,7 @@ fn Simulation.submit(edit self, id: StoryId, content: Content) {
   edit story = @stories[id]
   if story.edits.is_empty() { @edited.push(id) }
   story.edits.push(Edit { version: Version { number: story.edits.size + 1, content }, sent: @now })
-  @follow(id, 0, story.chain.submit(content))
+  @act_on(id, 0, story.chain.submit(content))
 }
 
 // Only a crowd's next reader is on the agenda, so readers only take memory while they wait. For
@@ -246,6 +246,7 @@ fn Simulation.admit_reader(edit self, id: CrowdId) {
   }
 }
 
+// A read starts when its reader arrives. The node only looks at the story in `handle_read`.
 fn Simulation.start_read(edit self, id: StoryId, chosen: Position, crowd: CrowdId?) {
   claim @unaccounted() == (old self).unaccounted()
   claim if (old self).forgets_nothing() { @forgets_nothing() }
@@ -254,7 +255,7 @@ fn Simulation.start_read(edit self, id: StoryId, chosen: Position, crowd: CrowdI
   read = Read { story: id, position, started: @now, order: @reads_started, crowd }
   @reads_started += 1
   if @queues.is_empty() {
-    @serve(read)
+    @handle_read(read)
   } else {
     @enqueue(position, :read(read), @costs.of_read(position))
   }
@@ -277,7 +278,7 @@ fn Simulation.enqueue(edit self, position: Position, job: Job, cost: Number) {
   claim @unaccounted() == (old self).unaccounted() - Int(job is :read(_))
   claim if (old self).forgets_only_job(job) { @forgets_nothing() }
 
-  if @queues[position].admit(job, @now, cost, @scheduled) { return @handle(job) }
+  if @queues[position].admit(job, @now, cost, @scheduled) is :handle_now { return @handle(job) }
 
   @scheduled += 1
   if @queues[position].waiting.size == 1 { @schedule_first_job(position) }
@@ -313,22 +314,22 @@ fn Simulation.handle(edit self, job: Job) {
   claim if (old self).forgets_only_job(job) { @forgets_nothing() }
 
   match job {
-    :read(read) => @serve(read)
+    :read(read) => @handle_read(read)
     :question(id, message) => @deliver(id, message)
   }
 }
 
-fn Simulation.serve(edit self, read: Read) {
+fn Simulation.handle_read(edit self, read: Read) {
   claim @unaccounted() == (old self).unaccounted() - 1
   claim if (old self).forgets_nothing() { @forgets_nothing() }
 
   edit story = @stories[read.story]
   id = story.chain.next_read
-  outcome = story.chain.start_read(read.position)
+  outcome = story.chain.handle_read(read.position)
   if outcome is :answered(answer) { return @note_answer(read, answer) }
 
   story.open_reads[id] = read
-  @follow(read.story, read.position, outcome)
+  @act_on(read.story, read.position, outcome)
 }
 
 fn Simulation.deliver(edit self, id: StoryId, message: MessageId) {
@@ -340,7 +341,7 @@ fn Simulation.deliver(edit self, id: StoryId, message: MessageId) {
   position = envelope.to
   @loads[position].messages_received += 1
   if envelope.message is :question(_, _) { @loads[position].questions_answered += 1 }
-  @follow(id, position, chain.deliver(message))
+  @act_on(id, position, chain.deliver(message))
   if @share_questions { @share_reply(id, position) }
 }
 
@@ -352,12 +353,12 @@ fn Simulation.share_reply(edit self, id: StoryId, position: Position) {
   while @stories[id].chain.has_reply(position) {
     invariant if (old self).is_sharing(id, none, position) { @is_sharing(id, none, position) }
 
-    @follow(id, position, @stories[id].chain.release(position))
+    @act_on(id, position, @stories[id].chain.release(position))
   }
 }
 
 // Records what a node has just done, and schedules the arrival of any message that it sent.
-inline fn Simulation.follow(edit self, id: StoryId, position: Position, take outcome: Outcome) {
+inline fn Simulation.act_on(edit self, id: StoryId, position: Position, take outcome: Outcome) {
   claim @unaccounted() == (old self).unaccounted()
   claim if (old self).forgets_only(id, old outcome) { @forgets_nothing() }
   claim if (old self).is_sharing(id, old outcome, position) { @is_sharing(id, none, position) }
