@@ -6,7 +6,7 @@ import ./lobby { Lobby }
 import ./node {
   Action, Answer, Content, Envelope, Node, Position, ReadId, VersionNumber, can_receive, kind_of,
 }
-import ./room { Room }
+import ./shrinking { ShrinkingMap }
 
 pub type MessageId = Size
 
@@ -19,24 +19,27 @@ pub type Outcome =
   | joined  // the read waits for the reply to a question that's already out
 
 pub type Network {
-  pub readonly in_flight: Map<MessageId, Envelope> = Map(),
+  pub readonly in_flight: ShrinkingMap<MessageId, Envelope> = ShrinkingMap(),
   next_id: MessageId = 0,
-  room: Room = Room(),
 }
-  claim every id, _ in @in_flight { id < @next_id }
+  claim every id, _ in @in_flight.map { id < @next_id }
 
 fn Network.carry(edit self, take action: Action) -> Outcome {
   match take action {
     :send(envelope) => {
       id = @next_id
       @next_id += 1
-      @in_flight[id] = envelope
+      @in_flight.set(id, envelope)
       :sent(id)
     }
     :answer(answer) => :answered(answer)
     :acknowledge(number) => :acknowledged(number)
     :drop(number) => :dropped(number)
   }
+}
+
+fn Network.remove(edit self, id: MessageId) -> Envelope {
+  @in_flight.swap_remove(id) else panic("a message is only delivered once")
 }
 
 pub type Chain {
@@ -50,7 +53,7 @@ pub type Chain {
   // `answers_each_read_once` and `converges`, below.
   claim @history.never_goes_back()
   claim @history.shows_only_commits()
-  claim every _, envelope in @network.in_flight {
+  claim every _, envelope in @network.in_flight.map {
     can_receive(envelope.to, @nodes.size - 1, kind_of(envelope.message))
   }
 
@@ -67,7 +70,7 @@ pub type Chain {
   claim every number: Int {
     if @history.commits.has(number) { number <= tail_version(@nodes) }
   }
-  claim every _, envelope in @network.in_flight { is_truthful(envelope, @nodes, @history) }
+  claim every _, envelope in @network.in_flight.map { is_truthful(envelope, @nodes, @history) }
   claim every floor in @history.floors { floor <= tail_version(@nodes) }
   claim @history.respects_floors() and @history.floors_only_rise()
   claim every read: ReadId {
@@ -84,7 +87,7 @@ pub type Chain {
 
 pub fn Chain.new(length: Size, share_questions: Bool = false) -> Chain {
   require length > 0
-  claim result.nodes.size == length and result.network.in_flight.is_empty()
+  claim result.nodes.size == length and result.network.in_flight.map.is_empty()
   claim result.written() == [:unpublished]
   claim result.lobbies.size == (if share_questions { length } else { 0 }) and result.owes_only(none)
 
@@ -172,13 +175,13 @@ pub fn Chain.deliver(edit self, id: MessageId) -> Outcome {
     if (old self).is_waiting(read) { @is_waiting(read) or answers(result, read) }
   }
 
-  claim @network.only_adds(old @network, result) and not @network.in_flight.has(id)
-  claim if (old self).owes_only(none) and (old @network.in_flight).get(id) is some(envelope) {
+  claim @network.only_adds(old @network, result) and not @network.in_flight.map.has(id)
+  claim if (old self).owes_only(none) and (old @network.in_flight.map).get(id) is some(envelope) {
     @owes_only(envelope.to)
   }
 
   // A node answers with the version that the tail named, unless it has since committed a newer one.
-  claim if (old @network.in_flight).get(id) is some(envelope)
+  claim if (old @network.in_flight.map).get(id) is some(envelope)
       and envelope.message is :reply(read, named) {
     result is :answered(answer)
       and answer.read == read
@@ -187,7 +190,7 @@ pub fn Chain.deliver(edit self, id: MessageId) -> Outcome {
   }
 
   // What it then shares with any other reads is that same reply.
-  claim if (old @network.in_flight).get(id) is some(envelope)
+  claim if (old @network.in_flight.map).get(id) is some(envelope)
       and envelope.message is :reply(read, named)
       and @has_reply(envelope.to) {
     @lobbies[envelope.to].stage == :replied(read, named)
@@ -196,9 +199,7 @@ pub fn Chain.deliver(edit self, id: MessageId) -> Outcome {
   // Messages can't go round forever, so they do all arrive if the caller keeps delivering them.
   claim 0 <= @hops_left() < (old self).hops_left()
 
-  @network.room.trim_map(edit @network.in_flight)
-  Envelope { to, message } =
-    @network.in_flight.swap_remove(id) else panic("a message is only delivered once")
+  Envelope { to, message } = @network.remove(id)
   action = @nodes[to].receive(message)
   if action is :answer(Answer { read, named: some(named), .. }) and not @lobbies.is_empty() {
     @lobbies[to].hear(read, named)
@@ -207,14 +208,14 @@ pub fn Chain.deliver(edit self, id: MessageId) -> Outcome {
   // The messages that are still in flight stay true, and so is any new one. Without these steps,
   // the search is close to its limit.
   spec next = @history.with_commit(tail_version(@nodes))
-  prove every _, envelope in @network.in_flight { is_truthful(envelope, @nodes, next) }
+  prove every _, envelope in @network.in_flight.map { is_truthful(envelope, @nodes, next) }
   prove if action is :send(envelope) { is_truthful(envelope, @nodes, next) }
 
   outcome = @network.carry(action)
 
   // Only this node, and the one that it passes an update to, can have fallen behind.
-  prove every other, envelope in (old @network).in_flight {
-    other == id or @network.in_flight.get(other) == envelope
+  prove every other, envelope in (old @network).in_flight.map {
+    other == id or @network.in_flight.map.get(other) == envelope
   }
 
   prove is_catching_up(@nodes, to, @network) and is_catching_up(@nodes, to + 1, @network)
@@ -265,7 +266,7 @@ pub fn Chain.release(edit self, position: Position) -> Outcome {
 // shared, each has been answered.
 pub proof fn Chain.answers_each_read_once(self) {
   claim every read: ReadId { @history.answer_count(read) <= 1 }
-  claim if @network.in_flight.is_empty() and @owes_only(none) {
+  claim if @network.in_flight.map.is_empty() and @owes_only(none) {
     every read: ReadId { @history.answer_count(read) == Int(read < @next_read) }
       and every read: ReadId { not @is_waiting(read) }
   }
@@ -273,7 +274,7 @@ pub proof fn Chain.answers_each_read_once(self) {
 
 // When all the messages have arrived, every node holds the last edit and nothing else.
 pub proof fn Chain.converges(self) {
-  require @network.in_flight.is_empty()
+  require @network.in_flight.map.is_empty()
   claim every each in @nodes {
     each.pending.is_empty()
       and each.committed.number == @written().size - 1
@@ -298,7 +299,7 @@ spec fn is_catching_up(nodes: [Node], position: Int, network: Network) -> Bool {
   if position < 1 or position >= nodes.size { return true }
 
   newest = nodes[position - 1].newest()
-  nodes[position].newest() >= newest or any _, envelope in network.in_flight {
+  nodes[position].newest() >= newest or any _, envelope in network.in_flight.map {
     envelope.to == position and envelope.message is :update(version) and version.number == newest
   }
 }
@@ -307,21 +308,22 @@ spec fn is_catching_up(nodes: [Node], position: Int, network: Network) -> Bool {
 spec fn will_hear_of_commit(nodes: [Node], position: Int, network: Network) -> Bool {
   if position < 0 or position >= nodes.size { return true }
 
-  nodes[position].committed.number == tail_version(nodes) or any _, envelope in network.in_flight {
-    envelope.to >= position and envelope.message is :ack(number) and number == tail_version(nodes)
-  }
+  nodes[position].committed.number == tail_version(nodes)
+    or any _, envelope in network.in_flight.map {
+      envelope.to >= position and envelope.message is :ack(number) and number == tail_version(nodes)
+    }
 }
 
 // Whether the caller has been told of any message that's new since before.
 pub spec fn Network.only_adds(self, before: Network, outcome: Outcome) -> Bool {
-  every id, _ in @in_flight { before.in_flight.has(id) or outcome == :sent(id) }
+  every id, _ in @in_flight.map { before.in_flight.map.has(id) or outcome == :sent(id) }
 }
 
 // Returns the most deliveries and releases that the messages in flight and the reads in the lobbies
 // can lead to. Such a read may be released as a question, which then gets a reply.
 spec fn Chain.hops_left(self) -> Int {
-  @network.in_flight.values().sum(envelope => hops_from(envelope, @nodes.size))
-    + 3 * @lobbies.sum(each => each.sharers.size)
+  @network.in_flight.map.values().sum(envelope => hops_from(envelope, @nodes.size))
+    + 3 * @lobbies.sum(each => each.sharers.size())
 }
 
 spec fn hops_from(envelope: Envelope, length: Int) -> Int {
@@ -348,7 +350,7 @@ spec fn sharer_count(lobbies: [Lobby], read: ReadId) -> Int {
 
 // A question is out until its reply arrives.
 spec fn Network.questions_out(self, position: Int) -> Int {
-  @in_flight.values().count(envelope => is_asked_by(envelope, position))
+  @in_flight.map.values().count(envelope => is_asked_by(envelope, position))
 }
 
 spec fn is_asked_by(envelope: Envelope, position: Int) -> Bool {
@@ -366,7 +368,7 @@ pub spec fn answers(outcome: Outcome, read: ReadId) -> Bool {
 // A read that's waiting is in a lobby, or has one message in flight, which is its question or its
 // reply.
 spec fn Network.messages_about(self, read: ReadId) -> Int {
-  @in_flight.values().count(envelope => is_about(envelope, read))
+  @in_flight.map.values().count(envelope => is_about(envelope, read))
 }
 
 spec fn is_about(envelope: Envelope, read: ReadId) -> Bool {

@@ -27,7 +27,7 @@ fn Audit.step(edit self, step: Step) {
     :take_down => @submit(:taken_down)
     :read(choice) => @read(Int(choice) % @chain.nodes.size)
     :deliver(choice) => {
-      ids = @chain.network.in_flight.keys()
+      ids = @chain.network.in_flight.map.keys()
       if not ids.is_empty() { @deliver(ids[Int(choice) % ids.size]) }
     }
   }
@@ -48,7 +48,7 @@ fn Audit.read(edit self, position: Position) {
 }
 
 fn Audit.deliver(edit self, id: MessageId) {
-  position = @chain.network.in_flight[id].to
+  position = @chain.network.in_flight.map[id].to
   @check(@chain.deliver(id))
   while @chain.has_reply(position) {
     outcome = @chain.release(position)
@@ -65,7 +65,7 @@ fn Audit.check(edit self, outcome: Outcome) {
   @commits.add(@chain.committed())
   if not @chain.lobbies.is_empty() { @check_questions() }
   match outcome {
-    :sent(id) => expect @chain.network.in_flight.has(id)
+    :sent(id) => expect @chain.network.in_flight.map.has(id)
     :answered(answer) => @check_answer(answer)
     :acknowledged(number) => {
       expect @open_edits.swap_remove(number) and @commits.has(number)
@@ -82,7 +82,7 @@ fn Audit.check(edit self, outcome: Outcome) {
 // No node has two questions out.
 fn Audit.check_questions(self) {
   var askers = Set<Position>()
-  for _, envelope in @chain.network.in_flight {
+  for _, envelope in @chain.network.in_flight.map {
     if envelope.message is :question(_, asker) { expect askers.add(asker) }
     if envelope.message is :reply(_, _) { expect askers.add(envelope.to) }
   }
@@ -96,13 +96,13 @@ fn Audit.check_answer(edit self, answer: Answer) {
   @newest_known = max(@newest_known, number)
   if answer.named is some(named) and named != number {
     expect number > named
-    expect @chain.nodes[read.position].pending.all(version => version.number != named)
+    expect @chain.nodes[read.position].pending.deque.all(version => version.number != named)
     @newer_than_named += 1
   }
 }
 
 fn Audit.settle(edit self) {
-  while not @chain.network.in_flight.is_empty() { @step(:deliver(0)) }
+  while not @chain.network.in_flight.map.is_empty() { @step(:deliver(0)) }
 
   expect @open_reads.is_empty() and @open_edits.is_empty()
   last = @written.size - 1
@@ -138,7 +138,7 @@ test "every rule holds in long runs, which reach the rare races" {
 
 // Tries every order of the messages in flight and the remaining edits and reads.
 fn explore(audit: Audit, edits: Int, reads: Int) {
-  var steps = List.filled_by(audit.chain.network.in_flight.size, at => Step.deliver(u8(at)))
+  var steps = List.filled_by(audit.chain.network.in_flight.map.size, at => Step.deliver(u8(at)))
   if edits > 0 { steps.push(:correct) }
   if reads > 0 { steps.extend([:read(0), :read(1), :read(2)]) }
   if steps.is_empty() {

@@ -4,7 +4,7 @@
 // the tail committed something newer. The node can't tell. But every version passes through the
 // node on its way to the tail, so the newest one that it held when the read came is new enough.
 import ./node { Action, Answer, Node, ReadId, VersionNumber }
-import ./room { Room }
+import ./shrinking { ShrinkingDeque }
 
 // `newest` is the newest version that the node held when it handled this read.
 pub data Sharer { read: ReadId, newest: VersionNumber }
@@ -21,8 +21,7 @@ pub type Admission =
 // The read that a question was sent for isn't kept here, since the reply names it.
 pub type Lobby {
   pub readonly stage: Stage = :idle,
-  pub readonly sharers: Deque<Sharer> = Deque(),  // oldest first
-  room: Room = Room(),
+  pub readonly sharers: ShrinkingDeque<Sharer> = ShrinkingDeque(),  // oldest first
 }
   claim if @stage is :idle { @sharers.is_empty() }
   claim if @stage is :replied(_, _) { not @sharers.is_empty() }
@@ -54,8 +53,7 @@ pub fn Lobby.has_reply(self) -> Bool { @stage is :replied(_, _) }
 // Answers the read that has waited longest, or asks again if the reply may be too old for it.
 pub fn Lobby.release(edit self, node: Node) -> Action {
   :replied(asked_for, named) = @stage else panic("a reply is only shared once it's in")
-  @room.trim_deque(edit @sharers)
-  Sharer { read, newest } = @sharers[0]
+  Sharer { read, newest } = @sharers.deque[0]
   if read < asked_for or newest <= node.committed.number {
     @sharers.remove(0)
     if @sharers.is_empty() { @stage = :idle }
@@ -64,7 +62,7 @@ pub fn Lobby.release(edit self, node: Node) -> Action {
 
   // The question is sent for the latest read, so that its reply will do for all the others.
   @stage = :asking
-  node.handle_read(@sharers.remove(@sharers.size - 1).read)
+  node.handle_read(@sharers.remove(@sharers.size() - 1).read)
 }
 
 // The terms that the chain's claims use.

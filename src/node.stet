@@ -2,7 +2,7 @@
 // a Node for each.
 //
 // A node knows nothing of time or of the network. Each call returns the one thing to do next.
-import ./room { Room }
+import ./shrinking { ShrinkingDeque }
 
 // A node's place in the chain. The head is 0.
 pub type Position = Size
@@ -48,20 +48,24 @@ pub type Node {
   pub readonly position: Position,
   pub readonly tail: Position,
   pub readonly committed: Version,
-  pub readonly pending: Deque<Version>,  // oldest first
-  room: Room = Room(),
+  pub readonly pending: ShrinkingDeque<Version>,  // oldest first
 }
   claim @position <= @tail
   claim if @position == @tail { @pending.is_empty() }
   claim every version in @pending.items() { @committed.number < version.number }
-  claim every i in 0..@pending.size {
+  claim every i in 0..@pending.size() {
     every j in 0..i { @pending.items()[j].number < @pending.items()[i].number }
   }
 
 pub fn Node.new(position: Position, tail: Position) -> Node {
   require position <= tail
 
-  Node { position, tail, committed: Version { number: 0, content: :unpublished }, pending: Deque() }
+  Node {
+    position,
+    tail,
+    committed: Version { number: 0, content: :unpublished },
+    pending: ShrinkingDeque(),
+  }
 }
 
 // Returns the number of the newest version that has reached this node.
@@ -170,7 +174,6 @@ fn Node.commit(edit self, number: VersionNumber) {
   claim @follows(old self) and @has_learned(old self, number)
 
   while @pending.first() is some(oldest) and oldest.number <= number {
-    @room.trim_deque(edit @pending)
     @committed = @pending.remove(0)
   }
 }

@@ -9,7 +9,7 @@ fn answered(number: VersionNumber, named: VersionNumber?) -> Action {
 }
 
 fn Node.held(self) -> List<VersionNumber> {
-  [@committed.number] + @pending.map(each => each.number)
+  [@committed.number] + @pending.deque.map(each => each.number)
 }
 
 // The middle one of three nodes, with version 1 committed, and 2 and 3 pending.

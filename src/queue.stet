@@ -1,7 +1,7 @@
 // One node's queue of jobs, which decides when each is handled. It doesn't know what a job is.
 //
 // `now` and `due` are in milliseconds, like the simulated clock. The work is timed in microseconds.
-import ./room { Room }
+import ./shrinking { ShrinkingDeque }
 
 pub type Micros = Int where it >= 0
 
@@ -15,9 +15,8 @@ pub type Admission =
   | waits
 
 pub type Queue<T> {
-  pub readonly waiting: Deque<Waiting<T>> = Deque(),  // in order of arrival
-  pub readonly longest: Size = 0,                     // the most jobs that have waited at once
-  room: Room = Room(),
+  pub readonly waiting: ShrinkingDeque<Waiting<T>> = ShrinkingDeque(),  // in order of arrival
+  pub readonly longest: Size = 0,  // the most jobs that have waited at once
   busy: Micros = 0,
   free_at: Micros = 0,                           // when the last job to arrive finishes
   log: ProofOnly<List<Stint>> = proof_only([]),  // every job so far, in order of arrival
@@ -33,9 +32,9 @@ pub type Queue<T> {
   }
 
   // The jobs that wait are the latest to arrive, and each is due in the millisecond of its end.
-  claim @waiting.size <= @log.size
+  claim @waiting.size() <= @log.size
   claim every at, each in @waiting.items() {
-    each.due == @log[@log.size - @waiting.size + at].end() / 1000
+    each.due == @log[@log.size - @waiting.size() + at].end() / 1000
   }
 
   claim @busy == @log.sum(stint => stint.cost)
@@ -69,7 +68,7 @@ pub fn Queue.admit(edit self, take job: T, now: Int, cost: Micros, order: Size) 
   if due == now and @waiting.is_empty() { return :handle_now }
 
   @waiting.push_back(Waiting { job, due, order })
-  @longest = max(@longest, @waiting.size)
+  @longest = max(@longest, @waiting.size())
   :waits
 }
 
@@ -79,7 +78,6 @@ pub fn Queue.take_first(edit self, now: Int) -> T {
   claim result == (old @waiting).items()[0].job and @waiting.items() == (old @waiting).items()[1..]
   claim @log == old @log
 
-  @room.trim_deque(edit @waiting)
   @waiting.remove(0).job
 }
 

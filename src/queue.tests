@@ -73,7 +73,7 @@ test "a queue only keeps memory for the jobs that are still waiting" (left: u8) 
       for due in 1..=8000 - Int(left) { _ = queue.take_first(due) }
     }
 
-    queues.sum(queue => queue.waiting.size)
+    queues.sum(queue => queue.waiting.size())
   })
 
   expect waiting == 10 * Int(left)

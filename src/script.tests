@@ -89,8 +89,8 @@ test "only a live story can be corrected or taken down" {
 fn traffic(length: Size) -> Set<(MessageKind, Position)> {
   var chain = Chain(length), seen = Set<(MessageKind, Position)>()
   _ = chain.submit(:taken_down)
-  while chain.network.in_flight.keys().min() is some(id) {
-    envelope = chain.network.in_flight[id]
+  while chain.network.in_flight.map.keys().min() is some(id) {
+    envelope = chain.network.in_flight.map[id]
     seen.add((node.kind_of(envelope.message), envelope.to))
     if envelope.message is :update(_) { _ = chain.handle_read(envelope.to - 1) }
     _ = chain.deliver(id)

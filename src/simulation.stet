@@ -9,8 +9,8 @@ import ./node {
   Answer, Content, Envelope, MessageKind, Position, ReadId, Version, VersionNumber, kind_of,
 }
 import ./queue { Queue }
-import ./room { Room }
 import ./script { Command, Latency, Number, Script }
+import ./shrinking { ShrinkingHeap, ShrinkingMap }
 
 // Milliseconds since the start.
 pub type Time = Int
@@ -48,10 +48,10 @@ pub type Story {
   pub readonly name: Text,
   pub readonly edits: List<Edit> = [],  // version 1 comes first
   chain: Chain,
-  open_reads: Map<ReadId, Read> = Map(),  // the ones that are waiting for the tail
-  open_reads_room: Room = Room(),
+  // the ones that are waiting for the tail
+  open_reads: ShrinkingMap<ReadId, Read> = ShrinkingMap(),
 }
-  claim every id, _ in @open_reads { id < @chain.next_read }
+  claim every id, _ in @open_reads.map { id < @chain.next_read }
 
   // The edits that are reported are the ones that the chain was given.
   claim @chain.written().size == @edits.size + 1 and @chain.written()[0] == :unpublished
@@ -110,8 +110,7 @@ pub type Simulation {
   links: Links,
   story_ids: Map<Text, StoryId> = Map(),
   edited: List<StoryId> = [],  // leaves out the stories that were only read
-  agenda: Heap<Appointment> = Heap(),
-  agenda_room: Room = Room(),
+  agenda: ShrinkingHeap<Appointment> = ShrinkingHeap(),
   scheduled: Size = 0,
   reads_started: Size = 0,
 }
@@ -126,8 +125,8 @@ pub fn run(
   tail_only: Bool = false,
   share_questions: Bool = false,
 ) -> Simulation {
-  claim every story in result.stories { story.chain.network.in_flight.is_empty() }
-  claim every story in result.stories { story.open_reads.is_empty() and story.has_converged() }
+  claim every story in result.stories { story.chain.network.in_flight.map.is_empty() }
+  claim every story in result.stories { story.open_reads.map.is_empty() and story.has_converged() }
   claim every queue in result.queues { queue.waiting.is_empty() }
   claim result.loads.sum(load => load.direct_reads + load.asked_reads) == result.reads_started
 
@@ -163,12 +162,11 @@ pub fn run(
 fn Simulation.run_until(edit self, time: Time) {
   claim @unaccounted() == (old self).unaccounted()
   claim if (old self).forgets_nothing() { @forgets_nothing() }
-  claim if time == Int.max_value() { @agenda.is_empty() }
+  claim if time == Int.max_value() { @agenda.heap.is_empty() }
 
-  while @agenda.peek() is some(first) and first.time <= time {
+  while @agenda.heap.peek() is some(first) and first.time <= time {
     invariant if (old self).forgets_nothing() { @forgets_nothing() }
 
-    @agenda_room.trim_heap(edit @agenda)
     due = @agenda.pop(is_sooner) else panic("the agenda has a first item")
     @now = due.time
     match due.task {
@@ -240,7 +238,7 @@ fn Simulation.admit_reader(edit self, id: CrowdId) {
     position = @crowds[id].1.admit(@names.size)
     @start_read(@crowds[id].0, position, id)
     arrival = @crowds[id].1.next_arrival() else return
-    if arrival > @now or (@agenda.peek() is some(first) and first.time <= @now) {
+    if arrival > @now or (@agenda.heap.peek() is some(first) and first.time <= @now) {
       return @schedule(arrival, :admit_reader(id))
     }
   }
@@ -267,7 +265,7 @@ fn Simulation.arrive(edit self, id: StoryId, message: MessageId) {
   claim if (old self).forgets_only(id, Outcome.sent(message)) { @forgets_nothing() }
 
   if not @queues.is_empty()
-      and @stories[id].chain.network.in_flight[message].message is :question(_, _) {
+      and @stories[id].chain.network.in_flight.map[message].message is :question(_, _) {
     @enqueue(@names.size - 1, :question(id, message), @costs.question)
   } else {
     @deliver(id, message)
@@ -281,7 +279,7 @@ fn Simulation.enqueue(edit self, position: Position, job: Job, cost: Number) {
   if @queues[position].admit(job, @now, cost, @scheduled) is :handle_now { return @handle(job) }
 
   @scheduled += 1
-  if @queues[position].waiting.size == 1 { @schedule_first_job(position) }
+  if @queues[position].waiting.size() == 1 { @schedule_first_job(position) }
 }
 
 // Only a queue's first job is on the agenda, where it takes the place that it got on arrival.
@@ -328,7 +326,7 @@ fn Simulation.handle_read(edit self, read: Read) {
   outcome = story.chain.handle_read(read.position)
   if outcome is :answered(answer) { return @note_answer(read, answer) }
 
-  story.open_reads[id] = read
+  story.open_reads.set(id, read)
   @act_on(read.story, read.position, outcome)
 }
 
@@ -337,7 +335,7 @@ fn Simulation.deliver(edit self, id: StoryId, message: MessageId) {
   claim if (old self).forgets_only(id, Outcome.sent(message)) { @forgets_nothing() }
 
   edit chain = @stories[id].chain
-  envelope = chain.network.in_flight[message]
+  envelope = chain.network.in_flight.map[message]
   position = envelope.to
   @loads[position].messages_received += 1
   if envelope.message is :question(_, _) { @loads[position].questions_answered += 1 }
@@ -366,14 +364,13 @@ inline fn Simulation.act_on(edit self, id: StoryId, position: Position, take out
   edit story = @stories[id]
   edit load = @loads[position]
   story.note_commit(@now)
-  load.most_versions = max(load.most_versions, 1 + story.chain.nodes[position].pending.size)
+  load.most_versions = max(load.most_versions, 1 + story.chain.nodes[position].pending.size())
   match take outcome {
     :sent(message) => {
-      arrival = @now + @links.travel_time(story.chain.network.in_flight[message])
+      arrival = @now + @links.travel_time(story.chain.network.in_flight.map[message])
       @schedule(arrival, :deliver(id, message))
     }
     :answered(answer) => {
-      story.open_reads_room.trim_map(edit story.open_reads)
       read = story.open_reads.swap_remove(answer.read) else panic("a read is only answered once")
       @note_answer(read, answer)
     }
@@ -401,7 +398,7 @@ fn Simulation.note_holdings(edit self) {
         story: story.name,
         position: node.position,
         committed: node.committed.number,
-        pending: node.pending.map(version => version.number),
+        pending: node.pending.deque.map(version => version.number),
       })
     }
   }
@@ -415,14 +412,14 @@ fn Story.note_commit(edit self, now: Time) {
 // With nothing left on the agenda, the queues are empty and every message has arrived, so no read
 // is open and the nodes agree.
 proof fn Simulation.finishes(self) {
-  require @forgets_nothing() and @agenda.is_empty()
-  claim every story in @stories { story.chain.network.in_flight.is_empty() }
-  claim every story in @stories { story.open_reads.is_empty() and story.has_converged() }
+  require @forgets_nothing() and @agenda.heap.is_empty()
+  claim every story in @stories { story.chain.network.in_flight.map.is_empty() }
+  claim every story in @stories { story.open_reads.map.is_empty() and story.has_converged() }
   claim every queue in @queues { queue.waiting.is_empty() }
 
-  prove every story in @stories { story.chain.network.in_flight.is_empty() }
+  prove every story in @stories { story.chain.network.in_flight.map.is_empty() }
   prove every story in @stories { story.has_converged() } by { story.chain.converges() }
-  prove every story in @stories { story.open_reads.is_empty() } by {
+  prove every story in @stories { story.open_reads.map.is_empty() } by {
     story.chain.answers_each_read_once()
   }
 }
@@ -444,13 +441,13 @@ pub spec fn Story.has_converged(self) -> Bool {
 // have been answered.
 spec fn Simulation.unaccounted(self) -> Int {
   queued = @queues.sum(queue => queue.waiting.items().count(each => each.job is :read(_)))
-  asking = @stories.sum(story => story.open_reads.size)
+  asking = @stories.sum(story => story.open_reads.map.size)
   answered = @loads.sum(load => load.direct_reads + load.asked_reads)
   @reads_started - queued - asking - answered
 }
 
 spec fn Simulation.is_due(self, task: Task) -> Bool {
-  any appointment in @agenda.items() { appointment.task == task }
+  any appointment in @agenda.heap.items() { appointment.task == task }
 }
 
 spec fn Simulation.is_queued(self, job: Job) -> Bool {
@@ -494,13 +491,13 @@ spec fn Simulation.tracks_all_but(
   sharing: Position?,
 ) -> Bool {
   every id, story in @stories {
-    (every message, _ in story.chain.network.in_flight {
+    (every message, _ in story.chain.network.in_flight.map {
       @is_due(:deliver(id, message))
         or @is_queued(:question(id, message))
         or (id == busy and in_hand is some(:sent(sent)) and sent == message)
     })
       and story.chain.owes_only(if id == busy { sharing } else { none })
-      and every read, _ in story.open_reads {
+      and every read, _ in story.open_reads.map {
         story.chain.is_waiting(read)
           or (id == busy and in_hand is some(:answered(answer)) and answer.read == read)
       }
