@@ -2,7 +2,8 @@
 import unicode { Align }
 import ./durations { Durations, Spread }
 import ./node { Answer, Content }
-import ./simulation { Load, Simulation, Time }
+import ./records { Load, Time }
+import ./simulation { Simulation }
 
 // Many rows may have the same long text, so a row only has a placeholder as its last cell.
 data Table {

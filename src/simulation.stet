@@ -1,48 +1,15 @@
 // Plays a script on a simulated clock, and records what happens. It only decides when each message
 // arrives, and when a node gets to each job. What the nodes do then is up to the chain.
-import random
 import ./chain { Chain, MessageId, Outcome }
 import ./costs { Costs }
 import ./crowd { Crowd }
 import ./durations { Durations }
-import ./node {
-  Answer, Content, Envelope, MessageKind, Position, ReadId, Version, VersionNumber, kind_of,
-}
+import ./links { Links }
+import ./node { Answer, Content, Position, ReadId, Version }
 import ./queue { Queue }
-import ./script { Command, Latency, Number, Script }
+import ./records { AnsweredRead, CrowdId, Edit, Holding, Load, Read, StoryId, Time }
+import ./script { Command, Number, Script }
 import ./shrinking { ShrinkingHeap, ShrinkingMap }
-
-// Milliseconds since the start.
-pub type Time = Int
-
-pub type StoryId = Size
-pub type CrowdId = Size
-
-// An edit that was overtaken is never committed or acknowledged.
-pub data Edit { version: Version, sent: Time, committed: Time? = none, acknowledged: Time? = none }
-
-// `order` is how many reads, of any story, started before this one.
-pub data Read { story: StoryId, position: Position, started: Time, order: Size, crowd: CrowdId? }
-
-pub data AnsweredRead { read: Read, ended: Time, answer: Answer }
-
-// The versions of one story that one node held at some time.
-pub data Holding {
-  time: Time,
-  story: Text,
-  position: Position,
-  committed: VersionNumber,
-  pending: List<VersionNumber>,
-}
-
-// What one node did in the whole run.
-pub data Load {
-  direct_reads: Int = 0,
-  asked_reads: Int = 0,
-  questions_answered: Int = 0,
-  messages_received: Int = 0,
-  most_versions: Int = 1,  // of any one story at a time, counting the committed one
-}
 
 pub type Story {
   pub readonly name: Text,
@@ -68,28 +35,6 @@ type Task = deliver(StoryId, MessageId) | admit_reader(CrowdId) | finish_job(Pos
 type Appointment { time: Time, order: Size, task: Task }
 
 fn is_sooner(a: Appointment, b: Appointment) -> Bool { (a.time, a.order) < (b.time, b.order) }
-
-// Decides how long each message takes. Edits have a generator to themselves, so that their times
-// don't depend on how many questions have been sent.
-type Links {
-  latency: Latency,
-  edit_rng: random.Rng,
-  read_rng: random.Rng,
-  delays: Map<(MessageKind, Position), Time> = Map(),  // the extra time, by kind and recipient
-}
-
-fn Links.new(latency: Latency, seed: Int) -> Links {
-  Links { latency, edit_rng: random.new(seed), read_rng: random.stream(seed, 1) }
-}
-
-fn Links.travel_time(edit self, envelope: Envelope) -> Time {
-  kind = kind_of(envelope.message)
-  extra = @delays.get((kind, envelope.to)) else 0
-  match kind {
-    :updates | :acks => @edit_rng.between(@latency.least, @latency.most) + extra
-    :questions | :replies => @read_rng.between(@latency.least, @latency.most) + extra
-  }
-}
 
 pub type Simulation {
   pub readonly names: List<Text>,
@@ -199,7 +144,7 @@ fn Simulation.perform(edit self, command: Command) {
       @crowds.push((id, Crowd(@now, readers, span)))
       if readers > 0 { @schedule(@now, :admit_reader(@crowds.size - 1)) }
     }
-    :delay(kind, to, extra) => @links.delays[(kind, to)] = extra
+    :delay(kind, to, extra) => @links.set_delay(kind, to, extra)
     :cost(work, cost) => @costs.set(work, cost)
     :show => @note_holdings()
   }
