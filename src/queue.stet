@@ -1,14 +1,15 @@
 // One node's queue of jobs, which decides when each is handled. It doesn't know what a job is.
 //
 // `now` and `due` are in milliseconds, like the simulated clock. The work is timed in microseconds.
+import ./agenda { Turn }
 import ./shrinking { ShrinkingDeque }
 
 pub type Micros = Int where it >= 0
 
 const micros_per_ms = 1000
 
-// `order` is the caller's, for breaking ties with whatever else is due in that millisecond.
-pub data Waiting<T> { job: T, due: Int, order: Size }
+// The queue only keeps `turn` for the caller, who puts the job on the agenda.
+pub data Waiting<T> { job: T, due: Int, turn: Turn }
 
 pub type Admission =
   | handle_now  // the queue hasn't kept the job, so the caller has to handle it at once
@@ -47,7 +48,7 @@ pub fn Queue.new<T>() -> Queue<T> {
 }
 
 // Takes in a job that arrives now.
-pub fn Queue.admit(edit self, take job: T, now: Int, cost: Micros, order: Size) -> Admission {
+pub fn Queue.admit(edit self, take job: T, now: Int, cost: Micros, turn: Turn) -> Admission {
   require now >= 0
   claim @log == old @log + [Stint { arrived: now * 1000, began: @free_at - cost, cost }]
   claim (result is :handle_now) == ((old @waiting).is_empty() and @free_at / 1000 == now)
@@ -55,7 +56,7 @@ pub fn Queue.admit(edit self, take job: T, now: Int, cost: Micros, order: Size) 
     == if result is :handle_now {
       (old @waiting).items()
     } else {
-      (old @waiting).items() + [Waiting { job: old job, due: @free_at / 1000, order }]
+      (old @waiting).items() + [Waiting { job: old job, due: @free_at / 1000, turn }]
     }
 
   arrived = now * micros_per_ms
@@ -67,7 +68,7 @@ pub fn Queue.admit(edit self, take job: T, now: Int, cost: Micros, order: Size) 
   due = @free_at / micros_per_ms
   if due == now and @waiting.is_empty() { return :handle_now }
 
-  @waiting.push_back(Waiting { job, due, order })
+  @waiting.push_back(Waiting { job, due, turn })
   @longest = max(@longest, @waiting.size())
   :waits
 }

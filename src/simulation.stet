@@ -1,5 +1,6 @@
 // Plays a script on a simulated clock, and records what happens. It only decides when each message
 // arrives, and when a node gets to each job. What the nodes do then is up to the chain.
+import ./agenda { Agenda }
 import ./chain { Chain, MessageId, Outcome }
 import ./costs { Costs }
 import ./crowd { Crowd }
@@ -9,7 +10,7 @@ import ./node { Answer, Content, Position, ReadId, Version }
 import ./queue { Queue }
 import ./records { AnsweredRead, CrowdId, Edit, Holding, Load, Read, StoryId, Time }
 import ./script { Command, Number, Script }
-import ./shrinking { ShrinkingHeap, ShrinkingMap }
+import ./shrinking { ShrinkingMap }
 
 pub type Story {
   pub readonly name: Text,
@@ -31,11 +32,6 @@ pub type Job = read(Read) | question(StoryId, MessageId)
 
 type Task = deliver(StoryId, MessageId) | admit_reader(CrowdId) | finish_job(Position)
 
-// Tasks that are due at the same time run in the order in which they were scheduled.
-type Appointment { time: Time, order: Size, task: Task }
-
-fn is_sooner(a: Appointment, b: Appointment) -> Bool { (a.time, a.order) < (b.time, b.order) }
-
 pub type Simulation {
   pub readonly names: List<Text>,
   pub readonly now: Time = 0,
@@ -55,8 +51,7 @@ pub type Simulation {
   links: Links,
   story_ids: Map<Text, StoryId> = Map(),
   edited: List<StoryId> = [],  // leaves out the stories that were only read
-  agenda: ShrinkingHeap<Appointment> = ShrinkingHeap(),
-  scheduled: Size = 0,
+  agenda: Agenda<Task> = Agenda(),
   reads_started: Size = 0,
 }
   claim every story in @stories {
@@ -107,12 +102,12 @@ pub fn run(
 fn Simulation.run_until(edit self, time: Time) {
   claim @unaccounted() == (old self).unaccounted()
   claim if (old self).forgets_nothing() { @forgets_nothing() }
-  claim if time == Int.max_value() { @agenda.heap.is_empty() }
+  claim if time == Int.max_value() { @agenda.is_empty() }
 
-  while @agenda.heap.peek() is some(first) and first.time <= time {
+  while @agenda.has_task_by(time) {
     invariant if (old self).forgets_nothing() { @forgets_nothing() }
 
-    due = @agenda.pop(is_sooner) else panic("the agenda has a first item")
+    due = @agenda.take_first()
     @now = due.time
     match due.task {
       :deliver(story, message) => @arrive(story, message)
@@ -120,16 +115,6 @@ fn Simulation.run_until(edit self, time: Time) {
       :finish_job(position) => @finish_job(position)
     }
   }
-}
-
-fn Simulation.schedule(edit self, time: Time, task: Task) {
-  claim @is_due(task)
-  claim every other: Task {
-    if (old self).is_due(other) { @is_due(other) }
-  }
-
-  @agenda.push(Appointment { time, order: @scheduled, task }, is_sooner)
-  @scheduled += 1
 }
 
 fn Simulation.perform(edit self, command: Command) {
@@ -142,7 +127,7 @@ fn Simulation.perform(edit self, command: Command) {
     :crowd(story, readers, span) => {
       id = @story_id(story)
       @crowds.push((id, Crowd(@now, readers, span)))
-      if readers > 0 { @schedule(@now, :admit_reader(@crowds.size - 1)) }
+      if readers > 0 { @agenda.add(@now, :admit_reader(@crowds.size - 1)) }
     }
     :delay(kind, to, extra) => @links.set_delay(kind, to, extra)
     :cost(work, cost) => @costs.set(work, cost)
@@ -183,8 +168,8 @@ fn Simulation.admit_reader(edit self, id: CrowdId) {
     position = @crowds[id].1.admit(@names.size)
     @start_read(@crowds[id].0, position, id)
     arrival = @crowds[id].1.next_arrival() else return
-    if arrival > @now or (@agenda.heap.peek() is some(first) and first.time <= @now) {
-      return @schedule(arrival, :admit_reader(id))
+    if arrival > @now or @agenda.has_task_by(@now) {
+      return @agenda.add(arrival, :admit_reader(id))
     }
   }
 }
@@ -221,24 +206,21 @@ fn Simulation.enqueue(edit self, position: Position, job: Job, cost: Number) {
   claim @unaccounted() == (old self).unaccounted() - Int(job is :read(_))
   claim if (old self).forgets_only_job(job) { @forgets_nothing() }
 
-  if @queues[position].admit(job, @now, cost, @scheduled) is :handle_now { return @handle(job) }
+  turn = @agenda.reserve_turn()
+  if @queues[position].admit(job, @now, cost, turn) is :handle_now { return @handle(job) }
 
-  @scheduled += 1
   if @queues[position].waiting.size() == 1 { @schedule_first_job(position) }
 }
 
-// Only a queue's first job is on the agenda, where it takes the place that it got on arrival.
+// Only a queue's first job is on the agenda, where it takes the turn that it got on arrival.
 fn Simulation.schedule_first_job(edit self, position: Position) {
-  claim @queues[position].waiting.is_empty() or @is_due(:finish_job(position))
+  claim @queues[position].waiting.is_empty() or @agenda.has(:finish_job(position))
   claim every other: Task {
-    if (old self).is_due(other) { @is_due(other) }
+    if (old @agenda).has(other) { @agenda.has(other) }
   }
 
   first = @queues[position].waiting.first() else return
-  @agenda.push(
-    Appointment { time: first.due, order: first.order, task: :finish_job(position) },
-    is_sooner,
-  )
+  @agenda.add_in_turn(first.due, first.turn, :finish_job(position))
 }
 
 fn Simulation.finish_job(edit self, position: Position) {
@@ -313,7 +295,7 @@ inline fn Simulation.act_on(edit self, id: StoryId, position: Position, take out
   match take outcome {
     :sent(message) => {
       arrival = @now + @links.travel_time(story.chain.network.in_flight.map[message])
-      @schedule(arrival, :deliver(id, message))
+      @agenda.add(arrival, :deliver(id, message))
     }
     :answered(answer) => {
       read = story.open_reads.swap_remove(answer.read) else panic("a read is only answered once")
@@ -357,7 +339,7 @@ fn Story.note_commit(edit self, now: Time) {
 // With nothing left on the agenda, the queues are empty and every message has arrived, so no read
 // is open and the nodes agree.
 proof fn Simulation.finishes(self) {
-  require @forgets_nothing() and @agenda.heap.is_empty()
+  require @forgets_nothing() and @agenda.is_empty()
   claim every story in @stories { story.chain.network.in_flight.map.is_empty() }
   claim every story in @stories { story.open_reads.map.is_empty() and story.has_converged() }
   claim every queue in @queues { queue.waiting.is_empty() }
@@ -391,10 +373,6 @@ spec fn Simulation.unaccounted(self) -> Int {
   @reads_started - queued - asking - answered
 }
 
-spec fn Simulation.is_due(self, task: Task) -> Bool {
-  any appointment in @agenda.heap.items() { appointment.task == task }
-}
-
 spec fn Simulation.is_queued(self, job: Job) -> Bool {
   any queue in @queues {
     any each in queue.waiting.items() { each.job == job }
@@ -404,7 +382,7 @@ spec fn Simulation.is_queued(self, job: Job) -> Bool {
 // Whether each node but this one has nothing in its queue, or else will get back to it.
 spec fn Simulation.are_working_but(self, except: Position?) -> Bool {
   every position, queue in @queues {
-    except == position or queue.waiting.is_empty() or @is_due(:finish_job(position))
+    except == position or queue.waiting.is_empty() or @agenda.has(:finish_job(position))
   }
 }
 
@@ -437,7 +415,7 @@ spec fn Simulation.tracks_all_but(
 ) -> Bool {
   every id, story in @stories {
     (every message, _ in story.chain.network.in_flight.map {
-      @is_due(:deliver(id, message))
+      @agenda.has(:deliver(id, message))
         or @is_queued(:question(id, message))
         or (id == busy and in_hand is some(:sent(sent)) and sent == message)
     })
