@@ -1,31 +1,16 @@
 // Plays a script on a simulated clock, and records what happens. It only decides when each message
 // arrives, and when a node gets to each job. What the nodes do then is up to the chain.
 import ./agenda { Agenda }
-import ./chain { Chain, MessageId, Outcome }
+import ./chain { MessageId }
 import ./costs { Costs }
 import ./crowd { Crowd }
 import ./durations { Durations }
 import ./links { Links }
-import ./node { Answer, Content, Position, ReadId, Version }
+import ./node { Answer, Content, Position }
 import ./queue { Queue }
-import ./records { AnsweredRead, CrowdId, Edit, Holding, Load, Read, StoryId, Time }
+import ./records { AnsweredRead, CrowdId, Holding, Load, Read, StoryId, Time }
 import ./script { Command, Number, Script }
-import ./shrinking { ShrinkingMap }
-
-pub type Story {
-  pub readonly name: Text,
-  pub readonly edits: List<Edit> = [],  // version 1 comes first
-  chain: Chain,
-  // the ones that are waiting for the tail
-  open_reads: ShrinkingMap<ReadId, Read> = ShrinkingMap(),
-}
-  claim every id, _ in @open_reads.map { id < @chain.next_read }
-
-  // The edits that are reported are the ones that the chain was given.
-  claim @chain.written().size == @edits.size + 1 and @chain.written()[0] == :unpublished
-  claim every at, change in @edits {
-    change.version.number == at + 1 and @chain.written().get(at + 1) == change.version.content
-  }
+import ./story { Effect, Story }
 
 // A question stays in flight until the tail handles it, and the chain only hears of a read then.
 pub type Job = read(Read) | question(StoryId, MessageId)
@@ -86,7 +71,7 @@ pub fn run(
   }
 
   for event in script.events {
-    invariant simulation.forgets_nothing() and simulation.unaccounted() == 0
+    invariant simulation.tracks_all_but(:nothing) and simulation.unaccounted() == 0
 
     simulation.run_until(event.time)
     simulation.now = event.time
@@ -101,11 +86,11 @@ pub fn run(
 
 fn Simulation.run_until(edit self, time: Time) {
   claim @unaccounted() == (old self).unaccounted()
-  claim if (old self).forgets_nothing() { @forgets_nothing() }
+  claim if (old self).tracks_all_but(:nothing) { @tracks_all_but(:nothing) }
   claim if time == Int.max_value() { @agenda.is_empty() }
 
   while @agenda.has_task_by(time) {
-    invariant if (old self).forgets_nothing() { @forgets_nothing() }
+    invariant if (old self).tracks_all_but(:nothing) { @tracks_all_but(:nothing) }
 
     due = @agenda.take_first()
     @now = due.time
@@ -119,7 +104,7 @@ fn Simulation.run_until(edit self, time: Time) {
 
 fn Simulation.perform(edit self, command: Command) {
   claim @unaccounted() == (old self).unaccounted()
-  claim if (old self).forgets_nothing() { @forgets_nothing() }
+  claim if (old self).tracks_all_but(:nothing) { @tracks_all_but(:nothing) }
 
   match command {
     :submit(story, content) => @submit(@story_id(story), content)
@@ -138,31 +123,30 @@ fn Simulation.perform(edit self, command: Command) {
 // Adds the story if it's new, since a reader may ask for one that hasn't been published.
 fn Simulation.story_id(edit self, name: Str) -> StoryId {
   claim @unaccounted() == (old self).unaccounted()
-  claim if (old self).forgets_nothing() { @forgets_nothing() }
+  claim if (old self).tracks_all_but(:nothing) { @tracks_all_but(:nothing) }
 
   if @story_ids.get(name) is some(id) { return id }
 
   id = @stories.size
   @story_ids[name] = id
-  @stories.push(Story { name, chain: Chain(@names.size, @share_questions) })
+  @stories.push(Story(name, @names.size, @share_questions))
   id
 }
 
 fn Simulation.submit(edit self, id: StoryId, content: Content) {
   claim @unaccounted() == (old self).unaccounted()
-  claim if (old self).forgets_nothing() { @forgets_nothing() }
+  claim if (old self).tracks_all_but(:nothing) { @tracks_all_but(:nothing) }
 
-  edit story = @stories[id]
-  if story.edits.is_empty() { @edited.push(id) }
-  story.edits.push(Edit { version: Version { number: story.edits.size + 1, content }, sent: @now })
-  @act_on(id, 0, story.chain.submit(content))
+  if @stories[id].edits.is_empty() { @edited.push(id) }
+  @act_on(id, @stories[id].submit(content, @now))
+  @note_versions(id, 0)
 }
 
 // Only a crowd's next reader is on the agenda, so readers only take memory while they wait. For
 // speed, one who would come straight off it again is admitted here.
 fn Simulation.admit_reader(edit self, id: CrowdId) {
   claim @unaccounted() == (old self).unaccounted()
-  claim if (old self).forgets_nothing() { @forgets_nothing() }
+  claim if (old self).tracks_all_but(:nothing) { @tracks_all_but(:nothing) }
 
   loop {
     position = @crowds[id].1.admit(@names.size)
@@ -177,7 +161,7 @@ fn Simulation.admit_reader(edit self, id: CrowdId) {
 // A read starts when its reader arrives. The node only looks at the story in `handle_read`.
 fn Simulation.start_read(edit self, id: StoryId, chosen: Position, crowd: CrowdId?) {
   claim @unaccounted() == (old self).unaccounted()
-  claim if (old self).forgets_nothing() { @forgets_nothing() }
+  claim if (old self).tracks_all_but(:nothing) { @tracks_all_but(:nothing) }
 
   position = if @tail_only { @names.size - 1 } else { chosen }
   read = Read { story: id, position, started: @now, order: @reads_started, crowd }
@@ -192,10 +176,9 @@ fn Simulation.start_read(edit self, id: StoryId, chosen: Position, crowd: CrowdI
 // Of all the messages, only a question can have to wait.
 fn Simulation.arrive(edit self, id: StoryId, message: MessageId) {
   claim @unaccounted() == (old self).unaccounted()
-  claim if (old self).forgets_only(id, Outcome.sent(message)) { @forgets_nothing() }
+  claim if (old self).tracks_all_but(:effect(id, :sent(message))) { @tracks_all_but(:nothing) }
 
-  if not @queues.is_empty()
-      and @stories[id].chain.network.in_flight.map[message].message is :question(_, _) {
+  if not @queues.is_empty() and @stories[id].envelope(message).message is :question(_, _) {
     @enqueue(@names.size - 1, :question(id, message), @costs.question)
   } else {
     @deliver(id, message)
@@ -204,7 +187,7 @@ fn Simulation.arrive(edit self, id: StoryId, message: MessageId) {
 
 fn Simulation.enqueue(edit self, position: Position, job: Job, cost: Number) {
   claim @unaccounted() == (old self).unaccounted() - Int(job is :read(_))
-  claim if (old self).forgets_only_job(job) { @forgets_nothing() }
+  claim if (old self).tracks_all_but(:job(job)) { @tracks_all_but(:nothing) }
 
   turn = @agenda.reserve_turn()
   if @queues[position].admit(job, @now, cost, turn) is :handle_now { return @handle(job) }
@@ -225,9 +208,7 @@ fn Simulation.schedule_first_job(edit self, position: Position) {
 
 fn Simulation.finish_job(edit self, position: Position) {
   claim @unaccounted() == (old self).unaccounted()
-  claim if (old self).tracks_all_but(0, none, none) and (old self).are_working_but(position) {
-    @forgets_nothing()
-  }
+  claim if (old self).tracks_all_but(:queue(position)) { @tracks_all_but(:nothing) }
 
   job = @queues[position].take_first(@now)
   @schedule_first_job(position)
@@ -236,7 +217,7 @@ fn Simulation.finish_job(edit self, position: Position) {
 
 fn Simulation.handle(edit self, job: Job) {
   claim @unaccounted() == (old self).unaccounted() - Int(job is :read(_))
-  claim if (old self).forgets_only_job(job) { @forgets_nothing() }
+  claim if (old self).tracks_all_but(:job(job)) { @tracks_all_but(:nothing) }
 
   match job {
     :read(read) => @handle_read(read)
@@ -246,64 +227,61 @@ fn Simulation.handle(edit self, job: Job) {
 
 fn Simulation.handle_read(edit self, read: Read) {
   claim @unaccounted() == (old self).unaccounted() - 1
-  claim if (old self).forgets_nothing() { @forgets_nothing() }
+  claim if (old self).tracks_all_but(:nothing) { @tracks_all_but(:nothing) }
 
-  edit story = @stories[read.story]
-  id = story.chain.next_read
-  outcome = story.chain.handle_read(read.position)
-  if outcome is :answered(answer) { return @note_answer(read, answer) }
-
-  story.open_reads.set(id, read)
-  @act_on(read.story, read.position, outcome)
+  @act_on(read.story, @stories[read.story].handle_read(read))
 }
 
 fn Simulation.deliver(edit self, id: StoryId, message: MessageId) {
   claim @unaccounted() == (old self).unaccounted()
-  claim if (old self).forgets_only(id, Outcome.sent(message)) { @forgets_nothing() }
+  claim if (old self).tracks_all_but(:effect(id, :sent(message))) { @tracks_all_but(:nothing) }
 
-  edit chain = @stories[id].chain
-  envelope = chain.network.in_flight.map[message]
+  envelope = @stories[id].envelope(message)
   position = envelope.to
   @loads[position].messages_received += 1
   if envelope.message is :question(_, _) { @loads[position].questions_answered += 1 }
-  @act_on(id, position, chain.deliver(message))
+  @act_on(id, @stories[id].deliver(message, @now))
+  @note_versions(id, position)
   if @share_questions { @share_reply(id, position) }
 }
 
 // Serves the reads that were waiting, if this node has just had their reply.
 fn Simulation.share_reply(edit self, id: StoryId, position: Position) {
   claim @unaccounted() == (old self).unaccounted()
-  claim if (old self).is_sharing(id, none, position) { @forgets_nothing() }
+  claim if (old self).tracks_all_but(:reply(id, :nothing, position)) { @tracks_all_but(:nothing) }
 
   while @stories[id].chain.has_reply(position) {
-    invariant if (old self).is_sharing(id, none, position) { @is_sharing(id, none, position) }
+    invariant if (old self).tracks_all_but(:reply(id, :nothing, position)) {
+      @tracks_all_but(:reply(id, :nothing, position))
+    }
 
-    @act_on(id, position, @stories[id].chain.release(position))
+    @act_on(id, @stories[id].release(position))
   }
 }
 
-// Records what a node has just done, and schedules the arrival of any message that it sent.
-inline fn Simulation.act_on(edit self, id: StoryId, position: Position, take outcome: Outcome) {
-  claim @unaccounted() == (old self).unaccounted()
-  claim if (old self).forgets_only(id, old outcome) { @forgets_nothing() }
-  claim if (old self).is_sharing(id, old outcome, position) { @is_sharing(id, none, position) }
+// Schedules the arrival of a message that a node has just sent, or records its answer.
+inline fn Simulation.act_on(edit self, id: StoryId, take effect: Effect) {
+  claim @unaccounted() == (old self).unaccounted() - Int(old effect is :answered(_, _))
+  claim if (old self).tracks_all_but(:effect(id, old effect)) { @tracks_all_but(:nothing) }
+  claim every position: Position {
+    if (old self).tracks_all_but(:reply(id, old effect, position)) {
+      @tracks_all_but(:reply(id, :nothing, position))
+    }
+  }
 
-  edit story = @stories[id]
-  edit load = @loads[position]
-  story.note_commit(@now)
-  load.most_versions = max(load.most_versions, 1 + story.chain.nodes[position].pending.size())
-  match take outcome {
+  match take effect {
     :sent(message) => {
-      arrival = @now + @links.travel_time(story.chain.network.in_flight.map[message])
+      arrival = @now + @links.travel_time(@stories[id].envelope(message))
       @agenda.add(arrival, :deliver(id, message))
     }
-    :answered(answer) => {
-      read = story.open_reads.swap_remove(answer.read) else panic("a read is only answered once")
-      @note_answer(read, answer)
-    }
-    :acknowledged(number) => story.edits[number - 1].acknowledged = @now
-    :dropped(_) | :joined => {}
+    :answered(read, answer) => @note_answer(read, answer)
+    :nothing => {}
   }
+}
+
+fn Simulation.note_versions(edit self, id: StoryId, position: Position) {
+  edit most = @loads[position].most_versions
+  most = max(most, 1 + @stories[id].chain.nodes[position].pending.size())
 }
 
 fn Simulation.note_answer(edit self, read: Read, answer: Answer) {
@@ -317,29 +295,13 @@ fn Simulation.note_answer(edit self, read: Read, answer: Answer) {
 }
 
 fn Simulation.note_holdings(edit self) {
-  for id in @edited.sorted() {
-    story = @stories[id]
-    for node in story.chain.nodes {
-      @holdings.push(Holding {
-        time: @now,
-        story: story.name,
-        position: node.position,
-        committed: node.committed.number,
-        pending: node.pending.deque.map(version => version.number),
-      })
-    }
-  }
-}
-
-fn Story.note_commit(edit self, now: Time) {
-  number = @chain.committed()
-  if number > 0 and @edits[number - 1].committed is none { @edits[number - 1].committed = now }
+  for id in @edited.sorted() { @holdings.append(@stories[id].holdings(@now)) }
 }
 
 // With nothing left on the agenda, the queues are empty and every message has arrived, so no read
 // is open and the nodes agree.
 proof fn Simulation.finishes(self) {
-  require @forgets_nothing() and @agenda.is_empty()
+  require @tracks_all_but(:nothing) and @agenda.is_empty()
   claim every story in @stories { story.chain.network.in_flight.map.is_empty() }
   claim every story in @stories { story.open_reads.map.is_empty() and story.has_converged() }
   claim every queue in @queues { queue.waiting.is_empty() }
@@ -352,17 +314,6 @@ proof fn Simulation.finishes(self) {
 }
 
 // The terms that the claims above use.
-
-// Whether every node holds the story's last edit and nothing else.
-pub spec fn Story.has_converged(self) -> Bool {
-  last = if @edits.last() is some(change) {
-    change.version
-  } else {
-    Version { number: 0, content: :unpublished }
-  }
-
-  every node in @chain.nodes { node.committed == last and node.pending.is_empty() }
-}
 
 // Returns how many readers have arrived, less those who are in a queue, are waiting for the tail or
 // have been answered.
@@ -379,50 +330,35 @@ spec fn Simulation.is_queued(self, job: Job) -> Bool {
   }
 }
 
-// Whether each node but this one has nothing in its queue, or else will get back to it.
-spec fn Simulation.are_working_but(self, except: Position?) -> Bool {
-  every position, queue in @queues {
-    except == position or queue.waiting.is_empty() or @agenda.has(:finish_job(position))
-  }
-}
+// What a function is in the middle of dealing with.
+spec type InHand =
+  | nothing
+  | queue(Position)                   // it has just come off the agenda
+  | job(Job)                          // it's about to be queued or handled
+  | effect(StoryId, Effect)           // a message in it isn't on the agenda
+  | reply(StoryId, Effect, Position)  // the same, while this node shares a reply
 
 // Whether every queue that has a job is on the agenda, every message in flight is on the agenda or
-// in a queue, every open read is waiting in its chain, and every reply has been shared.
-spec fn Simulation.forgets_nothing(self) -> Bool { @forgets_only(0, none) }
-
-// The same, but for one outcome of one story, which is being dealt with.
-spec fn Simulation.forgets_only(self, busy: StoryId, in_hand: Outcome?) -> Bool {
-  @are_working_but(none) and @tracks_all_but(busy, in_hand, none)
+// in a queue, and every reply has been shared, apart from what's in hand.
+spec fn Simulation.tracks_all_but(self, in_hand: InHand) -> Bool {
+  (every position, queue in @queues {
+    queue.waiting.is_empty() or @agenda.has(:finish_job(position)) or in_hand == :queue(position)
+  })
+    and every id, story in @stories {
+      (every message, _ in story.chain.network.in_flight.map {
+        @agenda.has(:deliver(id, message))
+          or @is_queued(:question(id, message))
+          or in_hand.has_message(id, message)
+      }) and story.chain.owes_only(in_hand.sharing_node(id))
+    }
 }
 
-// The same again, while one node shares a reply about that story.
-spec fn Simulation.is_sharing(self, busy: StoryId, in_hand: Outcome?, sharing: Position) -> Bool {
-  @are_working_but(none) and @tracks_all_but(busy, in_hand, sharing)
+spec fn InHand.has_message(self, id: StoryId, message: MessageId) -> Bool {
+  self is :job(:question(story, held)) | :effect(story, :sent(held)) | :reply(story, :sent(held), _)
+    and story == id
+    and held == message
 }
 
-spec fn Simulation.forgets_only_job(self, job: Job) -> Bool {
-  match job {
-    :read(_) => @forgets_nothing()
-    :question(id, message) => @forgets_only(id, Outcome.sent(message))
-  }
-}
-
-spec fn Simulation.tracks_all_but(
-  self,
-  busy: StoryId,
-  in_hand: Outcome?,
-  sharing: Position?,
-) -> Bool {
-  every id, story in @stories {
-    (every message, _ in story.chain.network.in_flight.map {
-      @agenda.has(:deliver(id, message))
-        or @is_queued(:question(id, message))
-        or (id == busy and in_hand is some(:sent(sent)) and sent == message)
-    })
-      and story.chain.owes_only(if id == busy { sharing } else { none })
-      and every read, _ in story.open_reads.map {
-        story.chain.is_waiting(read)
-          or (id == busy and in_hand is some(:answered(answer)) and answer.read == read)
-      }
-  }
+spec fn InHand.sharing_node(self, id: StoryId) -> Position? {
+  if self is :reply(story, _, position) and story == id { position } else { none }
 }

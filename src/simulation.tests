@@ -2,6 +2,7 @@ import tasks
 import ./drawn { Draft, Plan, busy_draft, costly_draft }
 import ./model { Model }
 import ./node { VersionNumber }
+import ./records { Edit }
 
 fn play(text: Str, seed: Int = 1, shares: Bool = false) -> Simulation {
   run(script.parse(text), seed, share_questions: shares)
