@@ -22,8 +22,9 @@ pub fn write<E>(run: Simulation, print: fn(Str) fails E) {
   crowds(run).write(print)
   holdings(run).write(print)
   loads(run).write(print)
-  waits(run).write(print)
-  print(summary(run) + overall_waits(run))
+  if run.has_costs { waits(run).write(print) }
+  print(summary(run))
+  if run.has_costs { print(overall_waits(run)) }
 }
 
 fn edits(run: Simulation) -> Table {

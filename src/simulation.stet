@@ -26,7 +26,9 @@ pub type Simulation {
   pub readonly holdings: List<Holding> = [],
   pub readonly loads: List<Load>,
 
-  // These have one item for each node, or none if the script has no costs.
+  // Without a `cost` line no job can wait, so these lists are empty. With one, they have an item
+  // for each node.
+  pub readonly has_costs: Bool,
   pub readonly queues: List<Queue<Job>>,
   pub readonly read_times: List<Durations>,
 
@@ -57,12 +59,14 @@ pub fn run(
 
   links = Links(script.latency, seed)
   loads = List.filled(script.nodes.size, Load {})
-  timed_nodes = if script.has_costs() { script.nodes.size } else { 0 }
+  has_costs = script.has_costs()
+  timed_nodes = if has_costs { script.nodes.size } else { 0 }
   queues = List.filled(timed_nodes, Queue<Job>())
   read_times = List.filled(timed_nodes, Durations())
   var simulation = Simulation {
     names: script.nodes,
     loads,
+    has_costs,
     queues,
     read_times,
     tail_only,
@@ -166,10 +170,10 @@ fn Simulation.start_read(edit self, id: StoryId, chosen: Position, crowd: CrowdI
   position = if @tail_only { @names.size - 1 } else { chosen }
   read = Read { story: id, position, started: @now, order: @reads_started, crowd }
   @reads_started += 1
-  if @queues.is_empty() {
-    @handle_read(read)
-  } else {
+  if @has_costs {
     @enqueue(position, :read(read), @costs.of_read(position))
+  } else {
+    @handle_read(read)
   }
 }
 
@@ -178,7 +182,7 @@ fn Simulation.arrive(edit self, id: StoryId, message: MessageId) {
   claim @unaccounted() == (old self).unaccounted()
   claim if (old self).tracks_all_but(:effect(id, :sent(message))) { @tracks_all_but(:nothing) }
 
-  if not @queues.is_empty() and @stories[id].envelope(message).message is :question(_, _) {
+  if @has_costs and @stories[id].envelope(message).message is :question(_, _) {
     @enqueue(@names.size - 1, :question(id, message), @costs.question)
   } else {
     @deliver(id, message)
@@ -287,7 +291,7 @@ fn Simulation.note_versions(edit self, id: StoryId, position: Position) {
 fn Simulation.note_answer(edit self, read: Read, answer: Answer) {
   edit load = @loads[read.position]
   if answer.named is none { load.direct_reads += 1 } else { load.asked_reads += 1 }
-  if not @read_times.is_empty() { @read_times[read.position].add(@now - read.started) }
+  if @has_costs { @read_times[read.position].add(@now - read.started) }
   match read.crowd {
     some(crowd) => @crowds[crowd].1.count(read.started, answer)
     none => @answers.push(AnsweredRead { read, ended: @now, answer })
