@@ -1,19 +1,10 @@
-// Lays out a finished simulation as plain-text tables.
-import unicode { Align }
+// Decides what the report says of a finished simulation: its tables, and the lines that sum them
+// up.
 import ./durations { Durations, Spread }
-import ./node { Answer, Content }
+import ./layout { Table }
+import ./node { Answer }
 import ./records { Load, Time }
 import ./simulation { Simulation }
-
-// Many rows may have the same long text, so a row only has a placeholder as its last cell.
-data Table {
-  title: Text,
-  headings: List<Text>,  // one that starts with > marks a column that's aligned right
-  rows: List<List<Text>>,
-  texts: List<Content> = [],  // one for each row, or none if the table shows no texts
-}
-
-const text_placeholder = "*"
 
 // Passes the report to `print`, a piece at a time.
 pub fn write<E>(run: Simulation, print: fn(Str) fails E) {
@@ -28,71 +19,66 @@ pub fn write<E>(run: Simulation, print: fn(Str) fails E) {
 }
 
 fn edits(run: Simulation) -> Table {
-  var rows = List<List<Text>>(), texts = List<Content>()
+  var listed = Table("Edits", ["story", "version", ">sent", ">committed", ">acknowledged", "text"])
   for story in run.stories {
     for change in story.edits {
-      rows.push([
+      cells: List<Text> = [
         story.name,
         "v{change.version.number}",
         "{change.sent}",
         time_or_never(change.committed),
         time_or_never(change.acknowledged),
-        text_placeholder,
-      ])
-      texts.push(change.version.content)
+      ]
+      listed.add(cells, change.version.content)
     }
   }
 
-  headings: List<Text> = ["story", "version", ">sent", ">committed", ">acknowledged", "text"]
-  Table { title: "Edits", headings, rows, texts }
+  listed
 }
 
 fn answers(run: Simulation) -> Table {
-  var rows = List<List<Text>>(), texts = List<Content>()
+  var listed = Table("Answers", [">start", ">end", "node", "story", "version", "how", "text"])
   for given in run.answers.sorted_by(given => given.read.order) {
-    rows.push([
+    cells: List<Text> = [
       "{given.read.started}",
       "{given.ended}",
       run.names[given.read.position],
       run.stories[given.read.story].name,
       "v{given.answer.version.number}",
       route(given.answer),
-      text_placeholder,
-    ])
-    texts.push(given.answer.version.content)
+    ]
+    listed.add(cells, given.answer.version.content)
   }
 
-  headings: List<Text> = [">start", ">end", "node", "story", "version", "how", "text"]
-  Table { title: "Answers", headings, rows, texts }
+  listed
 }
 
 fn crowds(run: Simulation) -> Table {
-  var rows = List<List<Text>>(), texts = List<Content>()
+  var listed =
+    Table("Crowds", [">crowd", "story", "version", ">reads", ">asked tail", "started", "text"])
   for (story, crowd) in run.crowds {
     for number in crowd.tallies.keys().sorted() {
       tally = crowd.tallies[number]
-      rows.push([
+      cells: List<Text> = [
         "{crowd.start}",
         run.stories[story].name,
         "v{number}",
         tally.reads.with_commas(),
         tally.asked.with_commas(),
         "{tally.first_start}..{tally.last_start}",
-        text_placeholder,
-      ])
-      texts.push(tally.content)
+      ]
+      listed.add(cells, tally.content)
     }
   }
 
-  headings: List<Text> = [">crowd", "story", "version", ">reads", ">asked tail", "started", "text"]
-  Table { title: "Crowds", headings, rows, texts }
+  listed
 }
 
 fn holdings(run: Simulation) -> Table {
-  var rows = List<List<Text>>()
+  var listed = Table("Retained versions", [">time", "story", "node", "committed", "pending"])
   for held in run.holdings {
     pending = held.pending.map(number => "v{number}").join(" ")
-    rows.push([
+    listed.add([
       "{held.time}",
       held.story,
       run.names[held.position],
@@ -101,12 +87,13 @@ fn holdings(run: Simulation) -> Table {
     ])
   }
 
-  headings: List<Text> = [">time", "story", "node", "committed", "pending"]
-  Table { title: "Retained versions", headings, rows }
+  listed
 }
 
 fn loads(run: Simulation) -> Table {
-  var rows = List<List<Text>>()
+  var listed = Table("Load", [
+    "node", ">reads", ">direct", ">asked tail", ">questions", ">messages", ">most versions",
+  ])
   for position, load in run.loads {
     counts = [
       reads_of(load),
@@ -116,31 +103,27 @@ fn loads(run: Simulation) -> Table {
       load.messages_received,
       load.most_versions,
     ]
-    rows.push([run.names[position]] + counts.map(count => count.with_commas()))
+    listed.add([run.names[position]] + counts.map(count => count.with_commas()))
   }
 
-  headings: List<Text> = [
-    "node", ">reads", ">direct", ">asked tail", ">questions", ">messages", ">most versions",
-  ]
-  Table { title: "Load", headings, rows }
+  listed
 }
 
 fn waits(run: Simulation) -> Table {
-  var rows = List<List<Text>>()
+  var listed = Table("Waits", ["node", ">busy", ">longest queue", ">median", ">99%", ">slowest"])
   for position, queue in run.queues {
     times: List<Text> = match run.read_times[position].spread() {
       some(spread) => ["{spread.median}", "{spread.p99}", "{spread.slowest}"]
       none => ["-", "-", "-"]
     }
 
-    rows.push([run.names[position], "{queue.busy_ms()}", queue.longest.with_commas()] + times)
+    listed.add([run.names[position], "{queue.busy_ms()}", queue.longest.with_commas()] + times)
   }
 
-  headings: List<Text> = ["node", ">busy", ">longest queue", ">median", ">99%", ">slowest"]
-  Table { title: "Waits", headings, rows }
+  listed
 }
 
-// Compares the tail's work with what it would do in a chain that sends it every read.
+// Says how many of the reads the tail served, and how many questions it answered.
 fn summary(run: Simulation) -> Text {
   tail = run.loads[run.loads.size - 1]
   reads = run.loads.sum(reads_of).with_noun("read", "reads")
@@ -165,55 +148,4 @@ fn route(answer: Answer) -> Text {
 
 fn time_or_never(time: Time?) -> Text {
   if time is some(at) { "{at}" } else { "never" }
-}
-
-// A table with no rows is left out.
-fn Table.write<E>(take self, print: fn(Str) fails E) {
-  if @rows.is_empty() { return }
-
-  print("{@title}\n")
-  laid_out = layout(@headings, take @rows)
-  if @texts.is_empty() {
-    print(laid_out)
-  } else {
-    lines = laid_out.lines()
-    print("{lines[0]}\n")
-    for row, content in @texts {
-      print(lines[row + 1].trim_suffix(text_placeholder))
-      write_content(content, print)
-    }
-  }
-
-  print("\n")
-}
-
-fn layout(headings: [Text], take rows: List<List<Text>>) -> Text {
-  alignments = headings.map(heading => if heading.starts_with(">") { Align.right } else { :left })
-  rows.insert(0, headings.map(heading => "{heading.trim_prefix(">")}"))
-  unicode.format_table(rows, alignments)
-}
-
-// Ends a row with its story's text.
-fn write_content<E>(content: Content, print: fn(Str) fails E) {
-  match content {
-    :unpublished => print("(not published)\n")
-    :taken_down => print("(taken down)\n")
-    :text(text) => {
-      print("\"")
-      write_safely(text, print)
-      print("\"\n")
-    }
-  }
-}
-
-// Leaves out the invisible direction marks, and replaces whatever else isn't safe to print.
-fn write_safely<E>(text: Str, print: fn(Str) fails E) {
-  var rest = text
-  loop {
-    (safe, after) = unicode.split_prefix_where(rest, c => not c.is_unsafe_to_print())
-    print(safe)
-    unsafe = after.chars.first() else return
-    if unsafe is not '\u{200e}' | '\u{200f}' | '\u{61c}' { print("\u{fffd}") }
-    rest = after[unsafe.utf8_size()..]
-  }
 }

@@ -1,5 +1,6 @@
 // These tests check the report from the script's text on, mostly against the plain model's.
 import tasks
+import unicode
 import ./drawn { Draft, busy_draft, costly_draft }
 import ./model { Model }
 import ./script
