@@ -38,7 +38,8 @@ fn Network.carry(edit self, take action: Action) -> Outcome {
   }
 }
 
-fn Network.remove(edit self, id: MessageId) -> Envelope {
+// This is inline for speed, since it runs for every message.
+inline fn Network.remove(edit self, id: MessageId) -> Envelope {
   @in_flight.swap_remove(id) else panic("a message is only delivered once")
 }
 

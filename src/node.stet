@@ -105,6 +105,7 @@ pub fn Node.handle_read(self, read: ReadId) -> Action {
   }
 }
 
+// This is inline for speed, since it runs for every message.
 pub inline fn Node.receive(edit self, take message: Message) -> Action {
   claim @follows(old self) and not asks_tail(result)
   claim match old message {
@@ -157,6 +158,7 @@ pub inline fn Node.receive(edit self, take message: Message) -> Action {
 }
 
 // The tail commits a new version at once. Any other node holds it as pending, and passes it on.
+// This is inline for speed, since it runs for every update.
 inline fn Node.accept(edit self, take version: Version) -> Action {
   proved require version.number > @newest()
 

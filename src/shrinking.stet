@@ -2,7 +2,6 @@
 // to, so use these for anything that fills and empties during a run.
 //
 // Other modules read the plain collection inside, but can only change it through these methods.
-// Those that add or remove an item are inline, since they run for every message and waiting reader.
 
 pub type ShrinkingDeque<T> { pub readonly deque: Deque<T> = Deque(), room: Room = Room {} }
 
@@ -18,9 +17,9 @@ pub fn ShrinkingDeque.last(self) -> read T? { @deque.last() }
 
 pub spec fn ShrinkingDeque.items(self) -> [T] { @deque.items() }
 
-pub inline fn ShrinkingDeque.push_back(edit self, take item: T) { @deque.push_back(item) }
+pub fn ShrinkingDeque.push_back(edit self, take item: T) { @deque.push_back(item) }
 
-pub inline fn ShrinkingDeque.remove(edit self, at: Int) -> ignorable T {
+pub fn ShrinkingDeque.remove(edit self, at: Int) -> ignorable T {
   if @room.should_shrink(@deque.size) { @deque.shrink_to_fit() }
   @deque.remove(at)
 }
@@ -29,11 +28,9 @@ pub type ShrinkingMap<K: Key, V> { pub readonly map: Map<K, V> = Map(), room: Ro
 
 pub fn ShrinkingMap.new<K: Key, V>() -> ShrinkingMap<K, V> { ShrinkingMap {} }
 
-pub inline fn ShrinkingMap.set<K: Key + Plain, V>(edit self, key: K, take value: V) {
-  @map[key] = value
-}
+pub fn ShrinkingMap.set<K: Key + Plain, V>(edit self, key: K, take value: V) { @map[key] = value }
 
-pub inline fn ShrinkingMap.swap_remove(edit self, key: K) -> V? {
+pub fn ShrinkingMap.swap_remove(edit self, key: K) -> V? {
   if @room.should_shrink(@map.size) { @map.shrink_to_fit() }
   @map.swap_remove(key)
 }
@@ -42,11 +39,11 @@ pub type ShrinkingHeap<T> { pub readonly heap: Heap<T> = Heap(), room: Room = Ro
 
 pub fn ShrinkingHeap.new<T>() -> ShrinkingHeap<T> { ShrinkingHeap {} }
 
-pub inline fn ShrinkingHeap.push(edit self, take item: T, before: fn(T, T) -> Bool) {
+pub fn ShrinkingHeap.push(edit self, take item: T, before: fn(T, T) -> Bool) {
   @heap.push(item, before)
 }
 
-pub inline fn ShrinkingHeap.pop(edit self, before: fn(T, T) -> Bool) -> T? {
+pub fn ShrinkingHeap.pop(edit self, before: fn(T, T) -> Bool) -> T? {
   if @room.should_shrink(@heap.size) { @heap.shrink_to_fit() }
   @heap.pop(before)
 }
@@ -59,7 +56,7 @@ type Room { slots: Int = least_slots }
 
 // Shrinking moves every item that's left, so it waits until only an eighth of the slots are in use.
 // That's a power of two, so a collection that fills again grows through the same sizes as before.
-inline fn Room.should_shrink(edit self, size: Size) -> Bool {
+fn Room.should_shrink(edit self, size: Size) -> Bool {
   while size > @slots { @slots *= 2 }
   if @slots == least_slots or size * 8 > @slots { return false }
 

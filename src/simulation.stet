@@ -263,7 +263,8 @@ fn Simulation.share_reply(edit self, id: StoryId, position: Position) {
   }
 }
 
-// Schedules the arrival of a message that a node has just sent, or records its answer.
+// Schedules the arrival of a message that a node has just sent, or records its answer. This is
+// inline because it runs for every read and message, and as a call it adds up to 9% more work.
 inline fn Simulation.act_on(edit self, id: StoryId, take effect: Effect) {
   claim @unaccounted() == (old self).unaccounted() - Int(old effect is :answered(_, _))
   claim if (old self).tracks_all_but(:effect(id, old effect)) { @tracks_all_but(:nothing) }
