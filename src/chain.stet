@@ -161,6 +161,16 @@ pub fn Chain.handle_read(edit self, position: Position) -> Outcome {
     and not @lobbies.is_empty()
     and @lobbies[position].admit(@nodes[position], read) is :waits
   outcome = if joins { Outcome.joined } else { @network.carry(action) }
+  prove every other: ReadId {
+    @network.messages_about(other)
+      == (old @network).messages_about(other) + Int(other == read and outcome is :sent(_))
+  }
+
+  prove every other: ReadId {
+    sharer_count(@lobbies, other)
+      == sharer_count(old @lobbies, other) + Int(other == read and joins)
+  }
+
   @history = proof_only(recorded(@history, outcome, @nodes))
   outcome
 }
@@ -201,6 +211,9 @@ pub fn Chain.deliver(edit self, id: MessageId) -> Outcome {
   claim 0 <= @hops_left() < (old self).hops_left()
 
   Envelope { to, message } = @network.remove(id)
+  prove (old @network.in_flight.map).get(id) is some(sent)
+    and sent.to == to
+    and identical(sent.message, message)
   action = @nodes[to].receive(message)
   if action is :answer(Answer { read, named: some(named), .. }) and not @lobbies.is_empty() {
     @lobbies[to].hear(read, named)
@@ -213,6 +226,7 @@ pub fn Chain.deliver(edit self, id: MessageId) -> Outcome {
   prove if action is :send(envelope) { is_truthful(envelope, @nodes, next) }
 
   outcome = @network.carry(action)
+  prove 0 <= @network.hops_left(@nodes.size) < (old @network).hops_left(@nodes.size)
 
   // Only this node, and the one that it passes an update to, can have fallen behind.
   prove every other, envelope in (old @network).in_flight.map {
@@ -220,6 +234,7 @@ pub fn Chain.deliver(edit self, id: MessageId) -> Outcome {
   }
 
   prove is_catching_up(@nodes, to, @network) and is_catching_up(@nodes, to + 1, @network)
+  prove every position in 0..@nodes.size { will_hear_of_commit(@nodes, position, @network) }
 
   @history = proof_only(recorded(@history, outcome, @nodes))
   outcome
@@ -323,8 +338,11 @@ pub spec fn Network.only_adds(self, before: Network, outcome: Outcome) -> Bool {
 // Returns the most deliveries and releases that the messages in flight and the reads in the lobbies
 // can lead to. Such a read may be released as a question, which then gets a reply.
 spec fn Chain.hops_left(self) -> Int {
-  @network.in_flight.map.values().sum(envelope => hops_from(envelope, @nodes.size))
-    + 3 * @lobbies.sum(each => each.sharers.size())
+  @network.hops_left(@nodes.size) + 3 * @lobbies.sum(each => each.sharers.size())
+}
+
+spec fn Network.hops_left(self, length: Int) -> Int {
+  @in_flight.map.values().sum(envelope => hops_from(envelope, length))
 }
 
 spec fn hops_from(envelope: Envelope, length: Int) -> Int {

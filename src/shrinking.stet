@@ -20,6 +20,9 @@ pub spec fn ShrinkingDeque.items(self) -> [T] { @deque.items() }
 pub fn ShrinkingDeque.push_back(edit self, take item: T) { @deque.push_back(item) }
 
 pub fn ShrinkingDeque.remove(edit self, at: Int) -> ignorable T {
+  claim identical(result, (old self).items()[at])
+    and identical(@items(), (old self).items().without(at))
+
   if @room.should_shrink(@deque.size) { @deque.shrink_to_fit() }
   @deque.remove(at)
 }

@@ -259,7 +259,12 @@ fn Simulation.share_reply(edit self, id: StoryId, position: Position) {
       @tracks_all_but(:reply(id, :nothing, position))
     }
 
-    @act_on(id, @stories[id].release(position))
+    effect = @stories[id].release(position)
+    prove if (old self).tracks_all_but(:reply(id, :nothing, position)) {
+      @tracks_all_but(:reply(id, effect, position))
+    }
+
+    @act_on(id, effect)
   }
 }
 

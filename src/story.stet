@@ -54,6 +54,15 @@ pub fn Story.deliver(edit self, message: MessageId, now: Time) -> Effect {
 }
 
 pub fn Story.release(edit self, position: Position) -> Effect {
+  // The simulation relies on these to keep track of reads and messages.
+  claim @chain.lobbies.size == old @chain.lobbies.size
+  claim @open_reads.map.size == old @open_reads.map.size - Int(result is :answered(_, _))
+  claim every message, _ in @chain.network.in_flight.map {
+    (old @chain).network.in_flight.map.has(message) or result == :sent(message)
+  }
+
+  claim if (old @chain).owes_only(position) { @chain.owes_only(position) }
+
   effect_of(@chain.release(position), edit @open_reads)
 }
 
