@@ -34,10 +34,14 @@ pub data Plan {
   written: Map<Story, List<Text?>> = Map(),  // each edit's text, or none for a takedown
 }
 
+// Returns a line such as "chain n0 n1 n2".
+pub fn chain_line(length: Size, head: Int = 0) -> Text {
+  "chain {List.filled_by(length, at => "n{head + at}").join(" ")}"
+}
+
 pub fn Draft.plan(self) -> Plan {
-  names = List.filled_by(@length, node => "n{node}").join(" ")
   most = @least + @jitter
-  script = "chain {names}\nlatency {@least}..{most}\n"
+  script = "{chain_line(@length)}\nlatency {@least}..{most}\n"
   var plan = Plan { length: @length, least: @least, most, script }, time = 0
   for (gap, line) in @lines {
     time += gap

@@ -1,5 +1,5 @@
 import ./chain { Chain }
-import ./drawn { Draft }
+import ./drawn { Draft, chain_line }
 
 // Returns why a script is refused, as "LINE: REASON".
 fn refusal(text: Str) -> Text {
@@ -102,8 +102,7 @@ fn traffic(length: Size) -> Set<(MessageKind, Position)> {
 test "a delay is accepted just if its node can get that kind of message" {
   length = each(1..=6)
   (kind, to, extra) = (each(MessageKind.all), each(0..length), each(0, 5000))
-  names = List.filled_by(length, at => "n{at}").join(" ")
-  verdict = refusal("chain {names}\n0 delay {kind.name} to n{to} by {extra}")
+  verdict = refusal("{chain_line(length)}\n0 delay {kind.name} to n{to} by {extra}")
   if traffic(length).has((kind, to)) {
     expect verdict == "accepted"
   } else {
@@ -144,7 +143,7 @@ test "a mistake in a cost is named" {
 test "a cost for questions is accepted just if its node can get them" {
   length = each(1..=6)
   (at, cost) = (each(0..length), each(0, 5000))
-  start = "chain {List.filled_by(length, node => "n{node}").join(" ")}\n0 cost"
+  start = "{chain_line(length)}\n0 cost"
   expect refusal("{start} reads {cost} at n{at}") == "accepted"
   for (place, position) in [("", length - 1), ("at n{at}", at)] {
     verdict = refusal("{start} questions {cost} {place}")

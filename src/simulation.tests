@@ -1,5 +1,5 @@
 import tasks
-import ./drawn { Draft, Plan, busy_draft, costly_draft }
+import ./drawn { Draft, Plan, busy_draft, chain_line, costly_draft }
 import ./model { Model }
 import ./node { VersionNumber }
 import ./records { Edit }
@@ -229,8 +229,7 @@ test "a story's length doesn't add to the cost of each hop or read" {
     (2, "15 crowd s 100000 over 0"),
     (3, "0 delay replies to n0 by 50\n0 crowd s 100000 over 0"),
   )
-  names = List.filled_by(length, node => "n{node}").join(" ")
-  plan = script.parse("chain {names}\n0 publish s {"word ".repeat(1_000_000)}\n{lines}")
+  plan = script.parse("{chain_line(length)}\n0 publish s {"word ".repeat(1_000_000)}\n{lines}")
   limits = tasks.Limits { cpu: :total(5s), memory: 128 << 20 }
   expect tasks.isolated(limits, f: () => run(plan, 1).stories[0].edits.size) == 1
 }
@@ -245,9 +244,8 @@ test "with costs, a crowd's readers who never wait take no memory" {
 // Plays the lines once for each number, with that number in place of &. The limit leaves room for
 // one round's readers or versions, but not for 16 bytes each from all the earlier rounds.
 fn play_rounds_in_little_memory(length: Int, rounds: Int, lines: Str, shares: Bool = false) {
-  names = List.filled_by(length, at => "{at + 1}").join(" ")
   played = List.filled_by(rounds, at => lines.replace("&", "{at + 1}")).join("\n")
-  plan = script.parse("chain {names}\n{played}")
+  plan = script.parse("{chain_line(length, head: 1)}\n{played}")
   limits = tasks.Limits { memory: 1 << 20 }
   expect tasks.isolated(limits, f: () => run(plan, 1, share_questions: shares).now) > rounds * 1000
 }
@@ -256,12 +254,12 @@ test "readers take no memory once they're answered, even if a few others still w
   cost = each("", "&000 cost questions 1", "&000 cost reads 1")
   straggler = each(
     "",
-    "&005 delay acks to 1 by 1000000",
+    "&005 delay acks to n1 by 1000000",
     """
       &005 correct s& Again
       &009 crowd s& 6 over 0
-      &015 delay replies to 1 by 1000000
-      &100 delay replies to 1 by 0
+      &015 delay replies to n1 by 1000000
+      &100 delay replies to n1 by 0
       """,
   )
   lines = "{cost}\n&000 publish s& Text\n&000 crowd s& 4000 over 0\n{straggler}"
@@ -269,13 +267,15 @@ test "readers take no memory once they're answered, even if a few others still w
 }
 
 test "jobs take no memory once they're handled" {
-  lines = "&000 cost reads 0\n&000 cost reads 10 at &\n&000 crowd s 80000 over 0"
+  lines = "&000 cost reads 0\n&000 cost reads 10 at n&\n&000 crowd s 80000 over 0"
   play_rounds_in_little_memory(20, 20, lines)
 }
 
 test "versions take no memory once they're discarded, even if another is still pending" {
-  straggler =
-    each("", "&001 delay updates to 40 by 0\n&002 takedown s&\n&381 delay updates to 40 by 1000000")
+  straggler = each(
+    "",
+    "&001 delay updates to n40 by 0\n&002 takedown s&\n&381 delay updates to n40 by 1000000",
+  )
   play_rounds_in_little_memory(40, 20, "&000 publish s& Text\n".repeat(100) + straggler)
 }
 
