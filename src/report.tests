@@ -71,7 +71,7 @@ test "a story's length adds no memory for each row, and every row has the whole 
 // Whether a script may have this name for a node and a story.
 fn is_accepted(name: Str) -> Bool {
   plan = script.parse("chain {name}\n0 read {name} at {name}") catch _ { return false }
-  plan.nodes == [name]
+  plan.nodes == [name] and plan.events[0].command == :read(name, 0)
 }
 
 // Whether the report would show this name unchanged, in each of the six places where it belongs.
@@ -88,12 +88,16 @@ test "every accepted name is printed exactly, and no character is refused withou
   var accepted = ""
   for code in plane * 0x10000..(plane + 1) * 0x10000 {
     c = Char.of(u32(code)) else continue
+    if c.is_space() and c is not ' ' | '\t' | '\u{c}' | '\n' | '\r' {
+      expect script.odd_spaces.has(code.hex(4).upper_ascii())
+    }
+
     if c.is_space() or c is '\u{ad}' | '\u{200b}' | '\u{2060}' | '\u{feff}' {
       expect not is_accepted("a{c}b")
     } else if is_accepted("a{c}b") {
       accepted.push_char(c)
     } else {
-      expect not is_printed_exactly("a{c}b")
+      expect c.is_unsafe_to_print() and not is_printed_exactly("a{c}b")
     }
   }
 

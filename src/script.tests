@@ -218,10 +218,13 @@ test "nothing but LF and CR ends a line" (drawn_char: Char) {
 }
 
 // Unicode's White_Space characters, but for those that separate words or end a line.
-const odd_spaces = [
+pub const odd_spaces = [
   "000B", "0085", "00A0", "1680", "2000", "2001", "2002", "2003", "2004", "2005", "2006", "2007",
   "2008", "2009", "200A", "2028", "2029", "202F", "205F", "3000",
 ]
+
+// Some of the invisible and control characters.
+const invisibles = ["0000", "001F", "007F", "00AD", "061C", "200B", "200E", "202E", "2060", "FEFF"]
 
 fn char_of(code: Str) -> Char {
   number = code.parse_digits(16) else panic("the code is hexadecimal")
@@ -243,33 +246,24 @@ const named_lines = [
   "0 cost reads 5 at %",
 ]
 
-test "a name with a space in it is refused, on every kind of line" {
-  (line, code) = (each(named_lines), each(odd_spaces))
+test "a name with a space, an invisible or a control character is refused, on every kind of line" {
+  line = each(named_lines)
   before = if line.starts_with("chain") { "\n\n" } else { "chain ab z\n0 publish ab Text\n" }
   expect refusal(before + line.replace("%", "ab")) == "accepted"
 
-  // The last of these also joins the name to the next word, which leaves the line a word short.
-  space = char_of(code)
-  for (place, name) in [
-    ("%", "{space}ab"),
-    ("%", "a{space}b"),
-    ("%", "ab{space}"),
-    ("%", "{space}"),
-    ("% ", "ab{space}"),
-  ] {
-    verdict = refusal(before + "{line} ".replace(place, name))
-    expect verdict.starts_with("3: ") and verdict.contains("space") and verdict.contains("U+{code}")
-  }
-}
-
-test "a name with an invisible or a control character is refused, on every kind of line" {
-  line = each(named_lines)
-  before = if line.starts_with("chain") { "\n\n" } else { "chain ab z\n0 publish ab Text\n" }
-  for code in ["0000", "001F", "007F", "00AD", "061C", "200B", "200E", "202E", "2060", "FEFF"] {
+  (codes, flaw) = each((odd_spaces[..], "a space"), (invisibles[..], "an invisible or unprintable"))
+  for code in codes {
+    // The last of these also joins the name to the next word, which leaves the line a word short.
     c = char_of(code)
-    for name in ["{c}ab", "a{c}b", "ab{c}", "{c}"] {
-      verdict = refusal(before + line.replace("%", name))
-      expect verdict.starts_with("3: ") and verdict.ends_with("U+{code}")
+    for (place, name) in [
+      ("%", "{c}ab"),
+      ("%", "a{c}b"),
+      ("%", "ab{c}"),
+      ("%", "{c}"),
+      ("% ", "ab{c}"),
+    ] {
+      verdict = refusal(before + "{line} ".replace(place, name))
+      expect verdict.starts_with("3: a name can't contain {flaw}") and verdict.ends_with("U+{code}")
     }
   }
 }
@@ -304,19 +298,6 @@ test "a story's text and a comment may have any space" {
 test "spaces, tabs and form feeds separate words" {
   text = "chain a b\n0 publish s Text\n0 read s at a\n0 crowd s 5 over 9\n0 delay acks to a by 5"
   expect parse(text.replace(" ", each("\t", "\u{c}", " \t "))) == parse(text)
-}
-
-test "a name may have any character that isn't a space, invisible or unprintable" (
-  drawn_char: Char,
-) {
-  c = each(drawn_char, 'é', '\u{180e}', '\u{200c}', '\u{200d}', '\u{fffd}')
-  if c.is_unsafe_to_print() or c is '\u{ad}' | '\u{200b}' | '\u{2060}' | '\u{feff}' { return }
-  if c is ' ' | '\t' | '\u{c}' | '\n' | '\r' or odd_spaces.any(code => char_of(code) == c) {
-    return
-  }
-
-  script = parse("chain a{c}b\n0 read s{c}t at a{c}b")
-  expect script.nodes == ["a{c}b"] and script.events[0].command == :read("s{c}t", 0)
 }
 
 test "any line is either read or refused" (line: Text) {
