@@ -234,6 +234,8 @@ pub fn Chain.deliver(edit self, id: MessageId) -> Outcome {
   }
 
   prove is_catching_up(@nodes, to, @network) and is_catching_up(@nodes, to + 1, @network)
+
+  // Any node that lacks the latest commit still has an ack of it coming.
   prove every position in 0..@nodes.size { will_hear_of_commit(@nodes, position, @network) }
 
   @history = proof_only(recorded(@history, outcome, @nodes))

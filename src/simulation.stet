@@ -244,7 +244,14 @@ fn Simulation.deliver(edit self, id: StoryId, message: MessageId) {
   position = envelope.to
   @loads[position].messages_received += 1
   if envelope.message is :question(_, _) { @loads[position].questions_answered += 1 }
-  @act_on(id, @stories[id].deliver(message, @now))
+  effect = @stories[id].deliver(message, @now)
+
+  // Without this step, the search is close to its limit.
+  prove if (old self).tracks_all_but(:effect(id, :sent(message))) {
+    @tracks_all_but(:reply(id, effect, position))
+  }
+
+  @act_on(id, effect)
   @note_versions(id, position)
   if @share_questions { @share_reply(id, position) }
 }
