@@ -29,7 +29,8 @@ pub fn Crowd.admit(edit self, node_count: Size) -> Position {
   position
 }
 
-pub fn Crowd.count(edit self, started: Int, answer: Answer) {
+// This is inline for speed, since it runs for every reader.
+pub inline fn Crowd.count(edit self, started: Int, answer: Answer) {
   edit tally = @tallies.get_or_insert_by(answer.version.number, () => Tally {
     content: answer.version.content,
     reads: 0,
