@@ -4,10 +4,19 @@ import ../main { report_of }
 
 with scenarios
 
+const readme: [u8] = embed "../../README.md"
+const first_example: [u8] = embed "../../examples/first.txt"
 const correction_example: [u8] = embed "../../examples/correction.txt"
 const breaking_story_example: [u8] = embed "../../examples/breaking-story.txt"
 const overload_example: [u8] = embed "../../examples/overload.txt"
 const often_corrected_example: [u8] = embed "../../examples/often-corrected.txt"
+
+test "README.md shows the first script and its whole report" {
+  for shown in [first_example.utf8_lossy(), report_of(first_example)] {
+    indented = shown.lines().map(line => if line.is_empty() { "" } else { "    {line}" })
+    expect readme.utf8_lossy().lines().join("\n").contains("\n\n{indented.join("\n")}\n\n")
+  }
+}
 
 test "the examples show what their comments say" {
   expect report_of(correction_example).contains("""
