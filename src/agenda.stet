@@ -16,7 +16,14 @@ pub type Agenda<T> {
 
 pub fn Agenda.new<T>() -> Agenda<T> { Agenda {} }
 
-pub fn Agenda.add(edit self, time: Time, take task: T) { @add_in_turn(time, @reserve_turn(), task) }
+pub fn Agenda.add(edit self, time: Time, take task: T) {
+  claim @has(old task)
+  claim every other: T {
+    if (old self).has(other) { @has(other) }
+  }
+
+  @add_in_turn(time, @reserve_turn(), task)
+}
 
 // Keeps a place for a task that will be added later.
 pub fn Agenda.reserve_turn(edit self) -> Turn {
@@ -40,12 +47,12 @@ fn is_sooner<T>(a: Appointment<T>, b: Appointment<T>) -> Bool {
   (a.time, a.turn) < (b.time, b.turn)
 }
 
-// The terms that the simulation's claims use.
+// The terms that these claims and the simulation's use.
 
 pub spec fn Agenda.is_empty(self) -> Bool { @appointments.heap.is_empty() }
 
-pub spec fn Agenda.has<T: Equal>(self, task: T) -> Bool {
-  any appointment in @appointments.heap.items() { appointment.task == task }
+pub spec fn Agenda.has(self, task: T) -> Bool {
+  any appointment in @appointments.heap.items() { identical(appointment.task, task) }
 }
 
 test "tasks come by time, and then by turn, even one that was reserved" {
